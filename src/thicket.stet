@@ -1,0 +1,71 @@
+// A thicket is a list of parts, each the size of one square. A part keeps its position in the list
+// for good, so that others can name it as their stem.
+
+pub const max_width = 26  // Each column is named by a letter.
+pub const max_height = 14
+
+pub type Column = Int where 1 <= it <= max_width
+pub type Row = Int where 1 <= it <= max_height  // Row 1 is just above the ground.
+pub data Square { column: Column, row: Row }
+
+pub type Kind = trunk | wood | leaf | nest
+pub type Place = aloft(Square) | ground | shredded
+
+pub data Part {
+  kind: Kind,
+  place: Place,
+  stem: Size? = none,  // the part that this one grew from
+}
+
+pub type Thicket {
+  pub readonly width: Column,
+  pub readonly height: Row,
+  pub readonly parts: List<Part> = [],
+  pub readonly leaves_grown: Size = 0,
+}
+  // Leaves aloft and leaves on the ground add up to the starting number.
+  claim @parts.count(part => part.kind == :leaf and part.place is :aloft(_))
+      + @parts.count(part => part.kind == :leaf and part.place == :ground)
+    == @leaves_grown
+  claim every id, part in @parts {
+    if part.stem is some(stem) { stem < id }
+  }
+
+pub fn Thicket.new(width: Column, height: Row) -> Thicket { Thicket { width, height } }
+
+// Adds a part, and returns its id.
+pub fn Thicket.sprout(edit self, kind: Kind, square: Square, stem: Size?) -> Size {
+  require @has(square)
+  require if stem is some(id) { id < @parts.size and @parts[id].kind is :trunk | :wood }
+
+  @parts.push(Part { kind, place: :aloft(square), stem })
+  if kind == :leaf { @leaves_grown += 1 }
+  @parts.size - 1
+}
+
+pub fn Thicket.has(self, square: Square) -> Bool {
+  square.column <= @width and square.row <= @height
+}
+
+// Returns the square at these coordinates, or none if they're outside the thicket.
+pub fn Thicket.square(self, column: Int, row: Int) -> Square? {
+  if 1 <= column <= @width and 1 <= row <= @height { Square { column, row } } else { none }
+}
+
+pub fn Thicket.aloft(self, kind: Kind) -> Size {
+  @parts.count(part => part.kind == kind and part.place is :aloft(_))
+}
+
+pub fn Thicket.on_ground(self, kind: Kind) -> Size {
+  @parts.count(part => part.kind == kind and part.place == :ground)
+}
+
+// The two counts that the player is shown add up to the starting number.
+pub proof fn leaves_add_up(thicket: Thicket) {
+  claim thicket.aloft(:leaf) + thicket.on_ground(:leaf) == thicket.leaves_grown
+}
+
+// Returns the part's square, or none if it's no longer aloft.
+pub fn Part.square(self) -> Square? {
+  if @place is :aloft(square) { square } else { none }
+}
