@@ -69,3 +69,26 @@ pub proof fn leaves_add_up(thicket: Thicket) {
 pub fn Part.square(self) -> Square? {
   if @place is :aloft(square) { square } else { none }
 }
+
+// Returns the squares of a part and its stem, or none unless the two are still joined.
+pub fn Thicket.joint(self, part: Part) -> (Square, Square)? {
+  stem = try part.stem
+  (try part.square(), try @parts[stem].square())
+}
+
+// Says for each part whether it's aloft, and a trunk or joined to one by unbroken wood.
+pub fn Thicket.rooted(self) -> List<Bool> {
+  var rooted = List<Bool>()
+  for part in @parts {
+    has_root = part.kind == :trunk or (part.stem is some(stem) and rooted[stem])
+    rooted.push(has_root and part.place is :aloft(_))
+  }
+
+  rooted
+}
+
+pub Square is Shown {
+  fn text(self) -> Text { "{column_letter(@column)}{@row}" }
+}
+
+pub fn column_letter(column: Column) -> Char { Char(u8(Int('a') + column - 1)) }

@@ -1,0 +1,94 @@
+// Draws a thicket as lines of text. Each square is three characters wide: a symbol, and on each
+// side of it the wood that joins it to its neighbor.
+import ./thicket { Kind, Square, Thicket, column_letter }
+
+// A part as it's drawn, with the sides on which it's joined to other parts.
+data Shape {
+  kind: Kind,
+  is_rooted: Bool,
+  left: Bool = false,
+  right: Bool = false,
+  up: Bool = false,
+  down: Bool = false,
+}
+
+// These are indexed by a bit for each joined side: 1 for left, 2 right, 4 up and 8 down.
+const rooted_wood = "·╸╺━╹┛┗┻╻┓┏┳┃┫┣╋".char_list()
+const loose_wood = "·╴╶─╵╯╰┴╷╮╭┬│┤├┼".char_list()
+
+pub fn draw(thicket: Thicket) -> Text {
+  shapes = shapes_by_square(thicket)
+  var letters = "   "
+  for column in 1..=thicket.width { letters.add(" {column_letter(column)} ") }
+
+  var lines: List<Text> = [letters.trim_end()]
+  for row in reverse 1..=thicket.height {
+    var line = "{row} ".pad_start(3)
+    for column in 1..=thicket.width {
+      line.add(
+        if shapes.get(Square { column, row }) is some(here) { draw_square(here) } else { "   " }
+      )
+    }
+
+    lines.push("{line} {row}")
+  }
+
+  lines.push("   " + "~~~".repeat(thicket.width))
+  lines.push(letters.trim_end())
+  lines.join("\n")
+}
+
+fn shapes_by_square(thicket: Thicket) -> Map<Square, List<Shape>> {
+  rooted = thicket.rooted()
+  var shapes = List.filled_by(thicket.parts.size, id => Shape {
+    kind: thicket.parts[id].kind,
+    is_rooted: rooted[id],
+  })
+
+  for id, part in thicket.parts {
+    if part.stem is some(stem) and thicket.joint(part) is some((own, stems)) {
+      shapes[id].join(own, stems)
+      shapes[stem].join(stems, own)
+    }
+  }
+
+  var by_square = Map<Square, List<Shape>>()
+  for id, part in thicket.parts {
+    if part.square() is some(square) { by_square.get_or_insert(square, []).push(shapes[id]) }
+  }
+
+  by_square
+}
+
+fn Shape.join(edit self, own: Square, neighbor: Square) {
+  if neighbor.column < own.column { @left = true }
+  if neighbor.column > own.column { @right = true }
+  if neighbor.row > own.row { @up = true }
+  if neighbor.row < own.row { @down = true }
+}
+
+// Where two branches cross, the upright one is drawn in front, so that they don't look joined.
+fn draw_square(shapes: [Shape]) -> Text {
+  front = shapes.max_by(shape => (shape.up or shape.down, shape.left or shape.right))
+    else panic("a square is only listed with its shapes")
+  left = draw_side(shapes.first_where(shape => shape.left))
+  right = draw_side(shapes.first_where(shape => shape.right))
+  "{left}{front.symbol()}{right}"
+}
+
+fn draw_side(joined: read Shape?) -> Char {
+  shape = joined else return ' '
+  if shape.is_rooted { '━' } else { '─' }
+}
+
+fn Shape.symbol(self) -> Char {
+  match @kind {
+    :trunk => '█'
+    :leaf => '♣'
+    :nest => 'Ü'
+    :wood => {
+      sides = Int(@left) + 2 * Int(@right) + 4 * Int(@up) + 8 * Int(@down)
+      if @is_rooted { rooted_wood[sides] } else { loose_wood[sides] }
+    }
+  }
+}
