@@ -1,6 +1,7 @@
 // Draws a thicket as lines of text. Each square is three characters wide: a symbol, and on each
 // side of it the wood that joins it to its neighbor.
-import ./thicket { Kind, Square, Thicket, column_letter }
+import ./thicket { Kind, Thicket }
+import ./squares { Square, column_letter }
 
 // A part as it's drawn, with the sides on which it's joined to other parts.
 data Shape {

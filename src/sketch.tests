@@ -1,5 +1,6 @@
 // Builds small thickets by hand, for the other tests.
-import ./thicket { Column, Kind, Row, Square, Thicket }
+import ./thicket { Kind, Thicket }
+import ./squares { Column, Row, Square }
 
 // Reads a square's name, such as "c4".
 pub fn at(name: Str) -> Square {

@@ -1,12 +1,7 @@
 // A thicket is a list of parts, each the size of one square. A part keeps its position in the list
 // for good, so that others can name it as their stem.
 
-pub const max_width = 26  // Each column is named by a letter.
-pub const max_height = 14
-
-pub type Column = Int where 1 <= it <= max_width
-pub type Row = Int where 1 <= it <= max_height  // Row 1 is just above the ground.
-pub data Square { column: Column, row: Row }
+import ./squares { Column, Row, Square }
 
 pub type Kind = trunk | wood | leaf | nest
 pub type Place = aloft(Square) | ground | shredded
@@ -86,9 +81,3 @@ pub fn Thicket.rooted(self) -> List<Bool> {
 
   rooted
 }
-
-pub Square is Shown {
-  fn text(self) -> Text { "{column_letter(@column)}{@row}" }
-}
-
-pub fn column_letter(column: Column) -> Char { Char(u8(Int('a') + column - 1)) }
