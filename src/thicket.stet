@@ -1,6 +1,7 @@
 // A thicket is a list of parts, each the size of one square. A part keeps its position in the list
 // for good, so that others can name it as their stem.
 
+import ./claws { Swipe }
 import ./squares { Column, Row, Square }
 
 pub type Kind = trunk | wood | leaf | nest
@@ -80,4 +81,29 @@ pub fn Thicket.rooted(self) -> List<Bool> {
   }
 
   rooted
+}
+
+// Shreds the wood that the claws cross, and cuts leaves and nests from their stems. Trunks are too
+// thick to cut. Nothing falls yet.
+pub fn Thicket.cut(edit self, swipe: Swipe) {
+  claim identical(self, Thicket { ..old self, parts: @parts })
+  claim @parts.size == old @parts.size
+  claim every id, part in old @parts {
+    is_crossed = part.place is :aloft(square) and swipe.crosses(square)
+    @parts[id] == match part.kind {
+      :wood if is_crossed => Part { ..part, place: :shredded }
+      :leaf | :nest if is_crossed => Part { ..part, stem: none }
+      else => part
+    }
+  }
+
+  for edit part in @parts {
+    if part.place is :aloft(square) and swipe.crosses(square) {
+      match part.kind {
+        :trunk => {}
+        :wood => part.place = :shredded
+        :leaf | :nest => part.stem = none
+      }
+    }
+  }
 }

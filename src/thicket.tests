@@ -1,3 +1,4 @@
+import ./picture { draw }
 import ./sketch { at, sketch }
 
 test "a new thicket has all of its leaves and nests aloft" {
@@ -11,4 +12,33 @@ test "only squares inside the thicket exist" {
   thicket = Thicket.new(5, 4)
   expect thicket.square(1, 1) == at("a1") and thicket.square(5, 4) == at("e4")
   expect thicket.square(each(0, 6), 1) is none and thicket.square(1, each(0, 5)) is none
+}
+
+test "one swipe severs three branches" {
+  var thicket = sketch(5, 5, ["a5 trunk", "a5 rrrr*", "a3 rrrr*", "a1 rrrr*", "a4 rrrr*"])
+  thicket.cut(Swipe { start: at("b3"), direction: :w })
+  expect draw(thicket) == """
+        a  b  c  d  e
+     5  █     ╶─────♣  5
+     4  █━━━━━━━━━━━♣  4
+     3  █     ╶─────♣  3
+     2  █              2
+     1  █     ╶─────♣  1
+       ~~~~~~~~~~~~~~~
+        a  b  c  d  e
+    """
+}
+
+test "a claw cuts leaves and nests loose, and both branches of a crossing" {
+  var thicket = sketch(7, 4, ["a2 trunk", "g3 trunk", "a2 rrrrr*", "b2 u@", "g3 llldd*"])
+  thicket.cut(Swipe { start: at("d2"), direction: :n })
+  expect draw(thicket) == """
+        a  b  c  d  e  f  g
+     4                       4
+     3     Ü        ·     █  3
+     2  █     ·     ·  ♣  █  2
+     1  █        ♣        █  1
+       ~~~~~~~~~~~~~~~~~~~~~
+        a  b  c  d  e  f  g
+    """
 }
