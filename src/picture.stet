@@ -34,9 +34,20 @@ pub fn draw(thicket: Thicket) -> Text {
     lines.push("{line} {row}")
   }
 
-  lines.push("   " + "~~~".repeat(thicket.width))
+  lines.push("   " + draw_ground(thicket))
   lines.push(letters.trim_end())
   lines.join("\n")
+}
+
+// Shows where leaves and nests have landed, but not how many.
+fn draw_ground(thicket: Thicket) -> Text {
+  var ground = ""
+  for column in 1..=thicket.width {
+    landed = thicket.parts.filter(part => part.place == :ground(column)).map(part => part.kind)
+    ground.add(if landed.has(:nest) { "~Ü~" } else if landed.has(:leaf) { "~♣~" } else { "~~~" })
+  }
+
+  ground
 }
 
 fn shapes_by_square(thicket: Thicket) -> Map<Square, List<Shape>> {

@@ -134,3 +134,34 @@ spec fn has_no_news(parts: [Part], search: Search, id: Int) -> Bool {
 proof fn passes_on(parts: [Part], holder: Int, id: Int) {
   claim if is_held(parts, holder) and holds_up(parts, holder, id) { is_held(parts, id) }
 }
+
+// What's held doesn't depend on where the other parts are, so it's still held after they've fallen.
+pub proof fn stays_held(before: [Part], after: [Part]) {
+  require before.size == after.size
+  require every id, part in before {
+    if is_held(before, id) { after[id] == part }
+  }
+
+  claim every id in 0..before.size {
+    if is_held(before, id) { is_held(after, id) }
+  }
+
+  prove every chosen: [Bool] {
+    if is_complete(after, chosen) {
+      every id in 0..before.size {
+        if is_held(before, id) { chosen[id] }
+      }
+    }
+  } by {
+    if is_complete(after, chosen) {
+      both = range_list(0, before.size).map(id => chosen[id] and is_held(before, id))
+      prove every holder in 0..before.size {
+        every id in 0..before.size {
+          if both[holder] and holds_up(before, holder, id) { both[id] }
+        }
+      }
+
+      prove is_complete(before, both)
+    }
+  }
+}

@@ -3,9 +3,10 @@
 
 import ./claws { Swipe }
 import ./squares { Column, Row, Square }
+import ./support { find_held, is_held }
 
 pub type Kind = trunk | wood | leaf | nest
-pub type Place = aloft(Square) | ground | shredded
+pub type Place = aloft(Square) | ground(Column) | shredded
 
 pub data Part {
   kind: Kind,
@@ -21,7 +22,7 @@ pub type Thicket {
 }
   // Leaves aloft and leaves on the ground add up to the starting number.
   claim @parts.count(part => part.kind == :leaf and part.place is :aloft(_))
-      + @parts.count(part => part.kind == :leaf and part.place == :ground)
+      + @parts.count(part => part.kind == :leaf and part.place is :ground(_))
     == @leaves_grown
   claim every id, part in @parts {
     if part.stem is some(stem) { stem < id }
@@ -53,7 +54,7 @@ pub fn Thicket.aloft(self, kind: Kind) -> Size {
 }
 
 pub fn Thicket.on_ground(self, kind: Kind) -> Size {
-  @parts.count(part => part.kind == kind and part.place == :ground)
+  @parts.count(part => part.kind == kind and part.place is :ground(_))
 }
 
 // The two counts that the player is shown add up to the starting number.
@@ -106,4 +107,84 @@ pub fn Thicket.cut(edit self, swipe: Swipe) {
       }
     }
   }
+}
+
+// Lets everything fall until it lodges or lands.
+pub fn Thicket.settle(edit self) {
+  claim identical(self, Thicket { ..old self, parts: @parts })
+  claim @parts.size == old @parts.size
+
+  // Whatever has a connection or a support stays where it is.
+  claim every id, part in old @parts {
+    if is_held(old @parts, id) { @parts[id] == part }
+  }
+
+  // Nothing is left hanging in midair.
+  claim every id, part in @parts {
+    if part.place is :aloft(_) { is_held(@parts, id) }
+  }
+
+  claim terminates
+
+  loop {
+    invariant identical(self, Thicket { ..old self, parts: @parts })
+      and @parts.size == old @parts.size
+    invariant every id, part in old @parts {
+      if is_held(old @parts, id) { @parts[id] == part and is_held(@parts, id) }
+    }
+
+    decreases total_height(@parts)
+
+    spec before = @parts
+    if not @fall_one_row() { return }
+    proof support.stays_held(before, @parts)
+  }
+}
+
+// Returns false if there was nothing to fall. Pieces keep their shape, since all the parts of one
+// move together, until they break up on the ground.
+fn Thicket.fall_one_row(edit self) -> Bool {
+  claim identical(self, Thicket { ..old self, parts: @parts })
+  claim @parts.size == old @parts.size
+
+  // A part falls if, and only if, nothing holds it.
+  claim every id, part in old @parts {
+    @parts[id]
+      == if is_held(old @parts, id) { part } else { Part { ..part, place: part.place.lowered() } }
+  }
+
+  // A part never falls away from one that it's joined to, or through one that stays still.
+  claim every holder, part in old @parts {
+    every id in 0..@parts.size {
+      if support.holds_up(old @parts, holder, id) and @parts[holder] == part {
+        @parts[id] == (old @parts)[id]
+      }
+    }
+  }
+
+  claim if result { total_height(@parts) < total_height(old @parts) } else { @parts == old @parts }
+
+  held = find_held(self)
+  var has_moved = false
+  for id, edit part in @parts {
+    if not held[id] and part.place is :aloft(_) {
+      part.place = part.place.lowered()
+      has_moved = true
+    }
+  }
+
+  has_moved
+}
+
+fn Place.lowered(self) -> Place {
+  :aloft(square) = self else return self
+  if square.row == 1 {
+    :ground(square.column)
+  } else {
+    :aloft(Square { ..square, row: square.row - 1 })
+  }
+}
+
+spec fn total_height(parts: [Part]) -> Int {
+  parts.sum(part => if part.place is :aloft(square) { square.row } else { 0 })
 }

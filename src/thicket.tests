@@ -42,3 +42,54 @@ test "a claw cuts leaves and nests loose, and both branches of a crossing" {
         a  b  c  d  e  f  g
     """
 }
+
+fn swiped(take thicket: Thicket, start: Str, direction: claws.Direction) -> Thicket {
+  thicket.cut(Swipe { start: at(start), direction })
+  thicket.settle()
+  thicket
+}
+
+test "a severed branch lands, with its leaves and its nest" {
+  thicket = swiped(sketch(5, 4, ["a3 trunk", "a3 rrrr*", "c3 u@", "d3 d*"]), "b3", :nw)
+  expect thicket.aloft(:leaf) == 0 and thicket.on_ground(:leaf) == 2
+  expect thicket.aloft(:nest) == 0 and thicket.on_ground(:nest) == 1
+  expect draw(thicket).contains("~~~~~~~Ü~~♣~~♣~")
+}
+
+test "a piece lodges on a branch below, and falls on when that's cut" {
+  lodged = swiped(sketch(7, 6, ["a6 trunk", "g2 trunk", "a6 rrrr*", "g2 llll*"]), "b6", :nw)
+  expect draw(lodged) == """
+        a  b  c  d  e  f  g
+     6  █                    6
+     5  █                    5
+     4  █                    4
+     3  █     ╶─────♣        3
+     2  █     ♣━━━━━━━━━━━█  2
+     1  █                 █  1
+       ~~~~~~~~~~~~~~~~~~~~~
+        a  b  c  d  e  f  g
+    """
+  expect lodged.on_ground(:leaf) == 0
+  expect swiped(lodged, "f2", :se).on_ground(:leaf) == 2
+}
+
+test "a piece can lodge on another that has lodged" {
+  thicket = sketch(7, 7, ["a7 trunk", "g1 trunk", "a7 rrr*", "a5 rrrrr*", "g1 ll*"])
+  expect draw(swiped(thicket, "b7", :w)) == """
+        a  b  c  d  e  f  g
+     7  █                    7
+     6  █                    6
+     5  █                    5
+     4  █                    4
+     3  █     ╶──♣           3
+     2  █     ╶────────♣     2
+     1  █           ♣━━━━━█  1
+       ~~~~~~~~~~~~~~~~~~~~~
+        a  b  c  d  e  f  g
+    """
+}
+
+test "a nest that's cut loose stays on the branch that it sat on" {
+  thicket = swiped(sketch(5, 4, ["a3 trunk", "a3 rrrr*", "c3 u@"]), "c4", :n)
+  expect thicket.aloft(:nest) == 1
+}
