@@ -27,6 +27,10 @@ pub type Thicket {
   claim every id, part in @parts {
     if part.stem is some(stem) { stem < id }
   }
+  // Only wood is ever destroyed.
+  claim every part in @parts {
+    if part.place == :shredded { part.kind == :wood }
+  }
 
 pub fn Thicket.new(width: Column, height: Row) -> Thicket { Thicket { width, height } }
 
@@ -124,9 +128,11 @@ pub fn Thicket.settle(edit self) {
     if part.place is :aloft(_) { is_held(@parts, id) }
   }
 
+  claim @on_ground(:leaf) >= (old self).on_ground(:leaf)
   claim terminates
 
   loop {
+    invariant @on_ground(:leaf) >= (old self).on_ground(:leaf)
     invariant identical(self, Thicket { ..old self, parts: @parts })
       and @parts.size == old @parts.size
     invariant every id, part in old @parts {

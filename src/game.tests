@@ -1,0 +1,25 @@
+import ./claws { Direction }
+import ./sketch { at, sketch }
+
+// The left bough has two leaves, and the right one has one leaf and a nest.
+fn game(goal: Size, swipe_limit: Size) -> Game {
+  Game(sketch(9, 4, ["e3 trunk", "e3 llll*", "b3 u*", "e3 rrrr*", "h3 u@"]), goal, swipe_limit)
+}
+
+fn swipe(start: Str, direction: Direction) -> Swipe { Swipe { start: at(start), direction } }
+
+test "landing enough leaves wins, even with the last swipe" {
+  end = game(each(1, 2), each(1, 2)).after(swipe("c3", :n))
+  expect end.harvest() == 2 and end.outcome() == :won
+}
+
+test "one leaf short, play goes on until the swipes run out" {
+  first = game(3, 2).after(swipe("c3", :n))
+  expect first.outcome() == :playing and first.swipes_left() == 1
+  expect first.after(swipe("a1", :s)).outcome() == :out_of_swipes
+}
+
+test "a swipe that reaches the goal but drops a nest loses" {
+  end = game(1, each(1, 2)).after(swipe("g3", :n))
+  expect end.harvest() == 1 and end.outcome() == :nest_dropped
+}
