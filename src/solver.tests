@@ -1,0 +1,36 @@
+import random
+import ./growth { grow }
+import ./sketch { sketch }
+
+test "gives up a leaf to spare a nest" {
+  thicket = sketch(7, 4, ["a3 trunk", "a3 rrrrrr*", "b3 d*", "c3 u@", "f3 u*"])
+  best = play_best(Game(thicket, 3, 1))
+  expect best.harvest() == 2 and best.thicket.aloft(:nest) == 1
+}
+
+test "stops as soon as it has won" {
+  best = play_best(Game(sketch(5, 4, ["a3 trunk", "a3 rrrr*"]), 1, 3))
+  expect best.outcome() == :won and best.swipes.size == 1
+}
+
+test "returns its largest harvest if it can't win" {
+  best = play_best(Game(sketch(5, 4, ["a3 trunk", "a3 rrrr*"]), 2, 3))
+  expect best.harvest() == 1 and best.outcome() == :playing
+}
+
+test "with one swipe, no safe swipe beats the one that it finds" (seed: Int) {
+  var rng = random.new(seed)
+  thicket = grow(:small, edit rng)
+  game = Game(thicket, 1000, 1)
+  var most = 0
+  for row in 1..=thicket.height {
+    for column in 1..=thicket.width {
+      for direction in Direction.all {
+        end = game.after(Swipe { start: Square { column, row }, direction })
+        if end.thicket.on_ground(:nest) == 0 { most = max(most, end.harvest()) }
+      }
+    }
+  }
+
+  expect play_best(game).harvest() == most
+}
