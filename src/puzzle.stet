@@ -1,0 +1,78 @@
+// Numbered puzzles. Each is a random thicket, with a goal that's known to be within reach.
+import random
+import ./claws { Swipe }
+import ./game { Game }
+import ./growth { Scale, grow }
+import ./solver { cutting_swipes, play_best }
+
+pub type Number = Int where it >= 1
+
+// The goal is a little below the best harvest that was found, to leave more than one way to win.
+const goal_percent = 90
+
+pub type Puzzle {
+  pub readonly number: Number,
+  pub readonly start: Game,
+  pub readonly solution: List<Swipe>,
+}
+  // Every thicket can be harvested within its swipe limit without dropping a nest.
+  claim wins(@start, @solution)
+
+table scale_of(number: Number) -> Scale {
+  1..=2 => :small
+  3..=5 => :medium
+  else  => :large
+}
+
+table swipe_limit_of(scale: Scale) -> Size {
+  :small  => 2
+  :medium => 3
+  :large  => 4
+}
+
+// The same number always gives the same puzzle.
+pub fn Puzzle.new(number: Number) -> Puzzle {
+  claim result.number == number
+
+  scale = scale_of(number)
+  var rng = random.new(number)
+  loop {
+    thicket = grow(scale, edit rng)
+    unreachable = Game(thicket, thicket.leaves_grown + 1, swipe_limit_of(scale))
+    if thicket.aloft(:nest) < scale.nests or not punishes_greed(unreachable) { continue }
+
+    goal = play_best(unreachable).harvest() * goal_percent / 100
+    start = Game(thicket, goal, swipe_limit_of(scale))
+    solution = play_best(start).swipes
+
+    // A thicket that the search wins with a swipe to spare is too easy.
+    if solution.size == start.swipe_limit and wins(start, solution) {
+      return Puzzle { number, start, solution }
+    }
+  }
+}
+
+// Says whether every first swipe that lands the most leaves also drops a nest.
+fn punishes_greed(start: Game) -> Bool {
+  var most_safely = 0, most = 0
+  for swipe in cutting_swipes(start.thicket) {
+    next = start.after(swipe)
+    most = max(most, next.harvest())
+    if next.outcome() != :nest_dropped { most_safely = max(most_safely, next.harvest()) }
+  }
+
+  most > most_safely
+}
+
+// Says whether a player could make these swipes, and would win with the last of them.
+pub fn wins(start: Game, swipes: [Swipe]) -> Bool {
+  claim if result { swipes.size <= start.swipes_left() }
+
+  var game = start
+  for swipe in swipes {
+    if game.outcome() != :playing or not game.thicket.has(swipe.start) { return false }
+    game = game.after(swipe)
+  }
+
+  game.outcome() == :won
+}
