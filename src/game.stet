@@ -54,7 +54,7 @@ pub fn Game.after(self, swipe: Swipe) -> Game {
     if part.place is :aloft(_) { support.is_held(result.thicket.parts, id) }
   }
 
-  var next = self
+  var next = copy self
   next.thicket.cut(swipe)
   next.thicket.settle()
   next.swipes.push(swipe)

@@ -1,0 +1,39 @@
+// Reads the lines that the player types.
+import ./claws { Direction, Swipe }
+import ./squares { Square }
+import ./thicket { Thicket }
+
+pub type Command = swipe(Swipe) | look | help | quit
+
+pub table Mistake | message: Str {
+  unknown         | "Type a square and a direction, such as c4 ne, or type help."
+  off_thicket     | "That square isn't in this thicket."
+  bad_direction   | "After the square, give one direction: n, ne, e, se, s, sw, w or nw."
+}
+
+pub fn parse(line: [u8], thicket: Thicket) -> Command {
+  claim if succeeds and result is :swipe(swipe) { thicket.has(swipe.start) }
+
+  text = (line.utf8() else fail Mistake.unknown).lower_ascii()
+  words = text.words().list()
+  match words {
+    [] | ["look"] => :look
+    ["help"] | ["?"] => :help
+    ["quit"] => :quit
+    else => :swipe(parse_swipe(words, thicket))
+  }
+}
+
+fn parse_swipe(words: [Str], thicket: Thicket) -> Swipe {
+  start = parse_square(words.first() else fail Mistake.unknown, thicket)
+  [_, name] = words else fail Mistake.bad_direction
+  Swipe { start, direction: Direction.from_name(name) else fail Mistake.bad_direction }
+}
+
+fn parse_square(word: [u8], thicket: Thicket) -> Square {
+  is_square = word.size >= 2 and word[0] is 'a'..='z' and word[1..].all(byte => byte.is_digit())
+  if not is_square { fail Mistake.unknown }
+
+  row = word[1..].to_int() else fail Mistake.off_thicket
+  thicket.square(Int(word[0]) - Int('a') + 1, row) else fail Mistake.off_thicket
+}

@@ -1,0 +1,88 @@
+// One sitting at the game. It turns each line that the player types into the text of a reply.
+import ./claws { Swipe, reach }
+import ./commands
+import ./game { Game }
+import ./picture { draw }
+import ./puzzle { Number, Puzzle }
+
+const help = """
+  You're a hungry therizinosaurus. Land enough leaves, but don't drop a nest.
+
+    ♣  leaf     ━━   wood joined to a trunk       █    trunk, too thick to cut
+    Ü  nest     ──   loose wood that has lodged   ━┃━  a crossing, not a joint
+
+  A swipe drags three parallel claws through {reach} squares each, with a gap between
+  the claws. A piece that's cut off from its trunk falls straight down, unless
+  any part of it rests on something. The directions are n (up), ne, e, se, s,
+  sw, w and nw.
+
+    c4 ne       swipe, with the middle claw starting at c4
+    look        show the thicket again
+    quit        stop playing
+  """
+
+pub type Session { puzzle: Puzzle, game: Game }
+
+pub fn Session.new(number: Number) -> Session {
+  puzzle = Puzzle(number)
+  Session { game: puzzle.start, puzzle }
+}
+
+pub fn Session.welcome(self) -> Text { "THREE CLAWS AT ONCE\n\n{help}\n\n{@view()}" }
+
+// Returns none if the player has quit.
+pub fn Session.answer(edit self, line: [u8]) -> Text? {
+  // A line that isn't a swipe never costs one.
+  claim if @game.swipes.size > old @game.swipes.size {
+    commands.parse(line, old @game.thicket) is :swipe(swipe)
+      and @game.swipes == old @game.swipes + [swipe]
+  }
+
+  command = commands.parse(line, @game.thicket) catch mistake { return mistake.message }
+  match command {
+    :swipe(swipe) => @swipe(swipe)
+    :look => @view()
+    :help => help
+    :quit => none
+  }
+}
+
+fn Session.swipe(edit self, swipe: Swipe) -> Text {
+  if @game.outcome() != :playing { return verdict(@game) }
+
+  before = @game
+  @game = before.after(swipe)
+  "{describe_swipe(before, @game)}\n\n{@view()}"
+}
+
+fn Session.view(self) -> Text {
+  thicket = @game.thicket
+  """
+    Thicket {@puzzle.number}
+    {draw(thicket)}
+    Leaves: {thicket.aloft(:leaf)} aloft, {@game.harvest()} on the ground. Nests aloft: {thicket.aloft(:nest)}.
+    {verdict(@game)}
+    """
+}
+
+fn describe_swipe(before: Game, after: Game) -> Text {
+  landed = after.harvest() - before.harvest()
+  if landed > 0 { return "Swish! You land {leaves(landed)}." }
+  if after.thicket == before.thicket {
+    "Swish! Your claws cut nothing."
+  } else {
+    "Swish! No leaves reach the ground."
+  }
+}
+
+fn verdict(game: Game) -> Text {
+  missing = game.goal - game.harvest()
+  match game.outcome() {
+    :playing => "Land {missing.with_noun("more leaf", "more leaves")} in {game.swipes_left().with_noun("swipe", "swipes")}."
+    :won => "Lunch is served! You win with {leaves(game.harvest())}, and every nest is aloft."
+    :nest_dropped => "A nest has hit the ground. You lose."
+    :out_of_swipes => "You're out of swipes, and {leaves(missing)} short. You lose."
+  }
+}
+
+fn leaves(count: Int) -> Text { count.with_noun("leaf", "leaves") }

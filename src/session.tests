@@ -1,0 +1,51 @@
+import ./solver
+
+fn Session.say(edit self, line: Str) -> Text { @answer(line) else panic("the player quit") }
+
+// Finds a first swipe that ends this way.
+fn swipe_that_ends(start: Game, outcome: game.Outcome) -> Swipe {
+  solver.cutting_swipes(start.thicket).first_where(swipe => start.after(swipe).outcome() == outcome)
+    else panic("no swipe ends that way")
+}
+
+test "prints the thicket and the score after a swipe" {
+  var session = Session(1)
+  expect session.say("c4 n") == """
+    Swish! You land 3 leaves.
+
+    Thicket 1
+        a  b  c  d  e  f  g  h  i  j  k  l  m
+     8     ♣           ♣  ♣  ♣  Ü              8
+     7     ┣━━█        ┃━━┻━━┻━━┻━━━━━█━━━━━┓  7
+     6     ┃  █        ┃              █     ♣  6
+     5     ┃  █  ♣  ♣  ┃     ┏━━┳━━━━━█━━━━━♣  5
+     4     ┃━━█  ╵  ♣  ┃━━━━━┛  ♣     █        4
+     3     ♣  █  ♣━━━━━┻━━┳━━━━━━━━━━━█━━━━━┓  3
+     2        █           ♣           █     ♣  2
+     1        █                       █        1
+       ~♣~~~~~~~~~~~~~~~~~~~~~~~~~~~~~~~~~~~~~
+        a  b  c  d  e  f  g  h  i  j  k  l  m
+    Leaves: 14 aloft, 3 on the ground. Nests aloft: 1.
+    Land 10 more leaves in 1 swipe.
+    """
+}
+
+test "a swipe that cuts nothing still counts" {
+  var session = Session(1)
+  expect session.say("a1 s").starts_with("Swish! Your claws cut nothing.")
+  expect session.say("a1 s").contains("You're out of swipes, and 13 leaves short.")
+}
+
+test "once a nest has dropped, no more swipes are made" {
+  var session = Session(1)
+  expect session.say("{swipe_that_ends(session.game, :nest_dropped)}").contains("A nest has hit")
+  lost = session.game
+  expect session.say("c4 n").starts_with("A nest has hit") and session.game == lost
+}
+
+test "mistakes and questions change nothing" {
+  var session = Session(1)
+  before = session.game
+  for line in ["", "look", "help", "chomp", "z9 n", "c4", "c4 up"] { _ = session.say(line) }
+  expect session.game == before
+}
