@@ -3,7 +3,7 @@ import ./claws { Direction, Swipe }
 import ./squares { Square }
 import ./thicket { Thicket }
 
-pub type Command = swipe(Swipe) | look | help | quit
+pub type Command = swipe(Swipe) | undo | restart | next | look | help | quit
 
 pub table Mistake | message: Str {
   unknown         | "Type a square and a direction, such as c4 ne, or type help."
@@ -18,6 +18,9 @@ pub fn parse(line: [u8], thicket: Thicket) -> Command {
   words = text.words().list()
   match words {
     [] | ["look"] => :look
+    ["undo"] => :undo
+    ["restart"] => :restart
+    ["next"] => :next
     ["help"] | ["?"] => :help
     ["quit"] => :quit
     else => :swipe(parse_swipe(words, thicket))

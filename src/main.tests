@@ -8,7 +8,7 @@ test "plays a game from its input, and stops at the end of it" with scenarios {
   with_tool(() => {
     run = run_command("2", input: moves)
     expect run.exit_code == 0 and run.stderr == ""
-    expect run.stdout.count("Thicket 2\n") == 3 and run.stdout.contains("Lunch is served!")
+    expect run.stdout.count("Thicket 2\n") == 3 and run.stdout.contains("You win!")
   })
 }
 

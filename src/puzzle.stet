@@ -17,6 +17,7 @@ pub type Puzzle {
 }
   // Every thicket can be harvested within its swipe limit without dropping a nest.
   claim wins(@start, @solution)
+  claim @start.swipes.is_empty()
 
 table scale_of(number: Number) -> Scale {
   1..=2 => :small

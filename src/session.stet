@@ -17,11 +17,30 @@ const help = """
   sw, w and nw.
 
     c4 ne       swipe, with the middle claw starting at c4
+    undo        take back the last swipe
+    restart     begin this thicket again
+    next        go on to the next thicket
     look        show the thicket again
     quit        stop playing
   """
 
-pub type Session { puzzle: Puzzle, game: Game }
+pub type Session {
+  puzzle: Puzzle,
+  game: Game,
+  past: List<Game> = [],  // the game before each of its swipes
+}
+  // The starting number of leaves, the goal and the limit stay as the puzzle set them.
+  claim has_same_terms(@game, @puzzle.start)
+  claim every index, earlier in @past {
+    has_same_terms(earlier, @puzzle.start) and earlier.swipes.size == index
+  }
+  claim @game.swipes.size == @past.size
+
+spec fn has_same_terms(a: Game, b: Game) -> Bool {
+  a.thicket.leaves_grown == b.thicket.leaves_grown
+    and a.goal == b.goal
+    and a.swipe_limit == b.swipe_limit
+}
 
 pub fn Session.new(number: Number) -> Session {
   puzzle = Puzzle(number)
@@ -41,6 +60,9 @@ pub fn Session.answer(edit self, line: [u8]) -> Text? {
   command = commands.parse(line, @game.thicket) catch mistake { return mistake.message }
   match command {
     :swipe(swipe) => @swipe(swipe)
+    :undo => @undo()
+    :restart => @restart()
+    :next => @next()
     :look => @view()
     :help => help
     :quit => none
@@ -52,15 +74,34 @@ fn Session.swipe(edit self, swipe: Swipe) -> Text {
 
   before = @game
   @game = before.after(swipe)
+  @past.push(before)
   "{describe_swipe(before, @game)}\n\n{@view()}"
+}
+
+fn Session.undo(edit self) -> Text {
+  @game = @past.pop() else return "There's no swipe to take back."
+  @view()
+}
+
+fn Session.restart(edit self) -> Text {
+  @game = @puzzle.start
+  @past.clear()
+  @view()
+}
+
+fn Session.next(edit self) -> Text {
+  number = @puzzle.number.checked_add(1) else return "This is the last thicket."
+  self = Session(number)
+  @view()
 }
 
 fn Session.view(self) -> Text {
   thicket = @game.thicket
+  (aloft, nests) = (thicket.aloft(:leaf), thicket.aloft(:nest))
   """
     Thicket {@puzzle.number}
     {draw(thicket)}
-    Leaves: {thicket.aloft(:leaf)} aloft, {@game.harvest()} on the ground. Nests aloft: {thicket.aloft(:nest)}.
+    Leaves: {aloft} aloft, {@game.harvest()} on the ground. Nests aloft: {nests}.
     {verdict(@game)}
     """
 }
@@ -78,10 +119,13 @@ fn describe_swipe(before: Game, after: Game) -> Text {
 fn verdict(game: Game) -> Text {
   missing = game.goal - game.harvest()
   match game.outcome() {
-    :playing => "Land {missing.with_noun("more leaf", "more leaves")} in {game.swipes_left().with_noun("swipe", "swipes")}."
-    :won => "Lunch is served! You win with {leaves(game.harvest())}, and every nest is aloft."
-    :nest_dropped => "A nest has hit the ground. You lose."
-    :out_of_swipes => "You're out of swipes, and {leaves(missing)} short. You lose."
+    :playing => {
+      swipes = game.swipes_left().with_noun("swipe", "swipes")
+      "Land {missing.with_noun("more leaf", "more leaves")} in {swipes}."
+    }
+    :won => "Lunch is served, and every nest is safe. You win! Type next for more."
+    :nest_dropped => "A nest has hit the ground. Type undo or restart."
+    :out_of_swipes => "You're out of swipes, and {leaves(missing)} short. Type undo or restart."
   }
 }
 

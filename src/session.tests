@@ -49,3 +49,27 @@ test "mistakes and questions change nothing" {
   for line in ["", "look", "help", "chomp", "z9 n", "c4", "c4 up"] { _ = session.say(line) }
   expect session.game == before
 }
+
+test "undo takes back one swipe at a time, even after the game is lost" {
+  var session = Session(1)
+  start = session.say("look")
+  _ = session.say("c4 n")
+  middle = session.say("look")
+  expect session.say("a1 s").contains("out of swipes")
+  expect session.say("undo") == middle
+  expect session.say("undo") == start
+  expect session.say("undo") == "There's no swipe to take back."
+}
+
+test "restart begins the same thicket again, and next begins the next" {
+  var session = Session(1)
+  _ = session.say("c4 n")
+  expect session.say("restart").starts_with("Thicket 1\n") and session == Session(1)
+  _ = session.say("c4 n")
+  expect session.say("next").starts_with("Thicket 2\n") and session == Session(2)
+}
+
+test "nothing comes after the last thicket" {
+  var session = Session(Int.max_value())
+  expect session.say("next") == "This is the last thicket."
+}
