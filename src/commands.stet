@@ -3,7 +3,7 @@ import ./claws { Direction, Swipe }
 import ./squares { Square }
 import ./thicket { Thicket }
 
-pub type Command = swipe(Swipe) | undo | restart | next | look | help | quit
+pub type Command = swipe(Swipe) | aim(Swipe) | undo | restart | next | look | help | quit
 
 pub table Mistake | message: Str {
   unknown         | "Type a square and a direction, such as c4 ne, or type help."
@@ -18,6 +18,7 @@ pub fn parse(line: [u8], thicket: Thicket) -> Command {
   words = text.words().list()
   match words {
     [] | ["look"] => :look
+    ["aim", ..] => :aim(parse_swipe(words[1..], thicket))
     ["undo"] => :undo
     ["restart"] => :restart
     ["next"] => :next

@@ -12,8 +12,10 @@ test "capitals and extra spaces don't matter" {
 }
 
 test "each mistake gets its own message" {
-  expect typed(each("chomp", "c", "4c n", "c-1 n", "c+1 n", "é4 n", "quit now")) fails :unknown
+  expect typed(
+    each("chomp", "c", "4c n", "c-1 n", "c+1 n", "é4 n", "quit now", "aim")
+  ) fails :unknown
   expect typed([0xff, '4']) fails :unknown
   expect typed(each("n1 n", "a0 n", "a11 n", "a99999999999999999999 n")) fails :off_thicket
-  expect typed(each("c4", "c4 up", "c4 n e")) fails :bad_direction
+  expect typed(each("c4", "c4 up", "c4 n e", "aim c4")) fails :bad_direction
 }

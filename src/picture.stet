@@ -1,5 +1,6 @@
 // Draws a thicket as lines of text. Each square is three characters wide: a symbol, and on each
 // side of it the wood that joins it to its neighbor.
+import ./claws { Swipe }
 import ./thicket { Kind, Thicket }
 import ./squares { Square, column_letter }
 
@@ -17,7 +18,8 @@ data Shape {
 const rooted_wood = "·╸╺━╹┛┗┻╻┓┏┳┃┫┣╋".char_list()
 const loose_wood = "·╴╶─╵╯╰┴╷╮╭┬│┤├┼".char_list()
 
-pub fn draw(thicket: Thicket) -> Text {
+// If a swipe is being aimed, its tracks are marked.
+pub fn draw(thicket: Thicket, aim: Swipe? = none) -> Text {
   shapes = shapes_by_square(thicket)
   var letters = "   "
   for column in 1..=thicket.width { letters.add(" {column_letter(column)} ") }
@@ -26,9 +28,12 @@ pub fn draw(thicket: Thicket) -> Text {
   for row in reverse 1..=thicket.height {
     var line = "{row} ".pad_start(3)
     for column in 1..=thicket.width {
-      line.add(
-        if shapes.get(Square { column, row }) is some(here) { draw_square(here) } else { "   " }
-      )
+      square = Square { column, row }
+      is_aimed_at = aim is some(swipe) and swipe.crosses(square)
+      line.add(match shapes.get(square) {
+        some(here) => draw_square(here, is_aimed_at)
+        none => if is_aimed_at { " × " } else { "   " }
+      })
     }
 
     lines.push("{line} {row}")
@@ -80,9 +85,11 @@ fn Shape.join(edit self, own: Square, neighbor: Square) {
 }
 
 // Where two branches cross, the upright one is drawn in front, so that they don't look joined.
-fn draw_square(shapes: [Shape]) -> Text {
+fn draw_square(shapes: [Shape], is_aimed_at: Bool) -> Text {
   front = shapes.max_by(shape => (shape.up or shape.down, shape.left or shape.right))
     else panic("a square is only listed with its shapes")
+  if is_aimed_at and front.kind != :trunk { return "[{front.symbol()}]" }
+
   left = draw_side(shapes.first_where(shape => shape.left))
   right = draw_side(shapes.first_where(shape => shape.right))
   "{left}{front.symbol()}{right}"

@@ -1,4 +1,4 @@
-import ./sketch { sketch }
+import ./sketch { at, sketch }
 
 test "draws trunks, forks, leaves and nests" {
   expect draw(sketch(6, 4, ["a3 trunk", "a3 rrrdr*", "b3 u@", "c3 d*", "d3 ur*"])) == """
@@ -18,6 +18,19 @@ test "branches that cross don't look joined" {
      3        ┏━━━━━█  3
      2  █━━━━━┃━━♣  █  2
      1  █     ♣     █  1
+       ~~~~~~~~~~~~~~~
+        a  b  c  d  e
+    """
+}
+
+test "an aim marks the claws' tracks, and what they would cut" {
+  thicket = sketch(5, 4, ["a3 trunk", "a3 rrrr*"])
+  expect draw(thicket, Swipe { start: at("c4"), direction: :s }) == """
+        a  b  c  d  e
+     4  ×     ×     ×  4
+     3  █━━━━[━]━━━[♣] 3
+     2  █     ×     ×  2
+     1  █     ×     ×  1
        ~~~~~~~~~~~~~~~
         a  b  c  d  e
     """

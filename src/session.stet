@@ -17,6 +17,7 @@ const help = """
   sw, w and nw.
 
     c4 ne       swipe, with the middle claw starting at c4
+    aim c4 ne   show what that swipe would cut, without making it
     undo        take back the last swipe
     restart     begin this thicket again
     next        go on to the next thicket
@@ -60,6 +61,8 @@ pub fn Session.answer(edit self, line: [u8]) -> Text? {
   command = commands.parse(line, @game.thicket) catch mistake { return mistake.message }
   match command {
     :swipe(swipe) => @swipe(swipe)
+    :aim(swipe) =>
+      "Aiming {swipe}. The claws would cut what's in brackets.\n{draw(@game.thicket, swipe)}"
     :undo => @undo()
     :restart => @restart()
     :next => @next()

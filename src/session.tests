@@ -73,3 +73,9 @@ test "nothing comes after the last thicket" {
   var session = Session(Int.max_value())
   expect session.say("next") == "This is the last thicket."
 }
+
+test "aiming shows the tracks, and costs no swipe" {
+  var session = Session(1)
+  expect session.say("aim c4 n").contains(" 7 [♣]━╋━━█    [♣]━┃")
+  expect session == Session(1)
+}
