@@ -3,7 +3,7 @@ import ./claws { Direction, Swipe }
 import ./squares { Square }
 import ./thicket { Thicket }
 
-pub type Command = swipe(Swipe) | aim(Swipe) | undo | restart | next | look | help | quit
+pub type Command = swipe(Swipe) | aim(Swipe) | hint | undo | restart | next | look | help | quit
 
 pub table Mistake | message: Str {
   unknown         | "Type a square and a direction, such as c4 ne, or type help."
@@ -19,6 +19,7 @@ pub fn parse(line: [u8], thicket: Thicket) -> Command {
   match words {
     [] | ["look"] => :look
     ["aim", ..] => :aim(parse_swipe(words[1..], thicket))
+    ["hint"] => :hint
     ["undo"] => :undo
     ["restart"] => :restart
     ["next"] => :next

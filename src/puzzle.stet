@@ -53,6 +53,15 @@ pub fn Puzzle.new(number: Number) -> Puzzle {
   }
 }
 
+// Returns the next swipe of a way to win, or none if the search can't find one.
+pub fn Puzzle.hint(self, game: Game) -> Swipe? {
+  made = game.swipes.size
+  if game.swipes == @solution.first_items(made) { return @solution.get(made) }
+
+  best = play_best(game)
+  if best.outcome() == :won { best.swipes.get(made) } else { none }
+}
+
 // Says whether every first swipe that lands the most leaves also drops a nest.
 fn punishes_greed(start: Game) -> Bool {
   var most_safely = 0, most = 0

@@ -18,6 +18,7 @@ const help = """
 
     c4 ne       swipe, with the middle claw starting at c4
     aim c4 ne   show what that swipe would cut, without making it
+    hint        suggest a swipe
     undo        take back the last swipe
     restart     begin this thicket again
     next        go on to the next thicket
@@ -63,6 +64,7 @@ pub fn Session.answer(edit self, line: [u8]) -> Text? {
     :swipe(swipe) => @swipe(swipe)
     :aim(swipe) =>
       "Aiming {swipe}. The claws would cut what's in brackets.\n{draw(@game.thicket, swipe)}"
+    :hint => @hint()
     :undo => @undo()
     :restart => @restart()
     :next => @next()
@@ -79,6 +81,13 @@ fn Session.swipe(edit self, swipe: Swipe) -> Text {
   @game = before.after(swipe)
   @past.push(before)
   "{describe_swipe(before, @game)}\n\n{@view()}"
+}
+
+fn Session.hint(self) -> Text {
+  if @game.outcome() != :playing { return verdict(@game) }
+
+  swipe = @puzzle.hint(@game) else return "I can't see a way to win from here. Try undo."
+  "Try {swipe}."
 }
 
 fn Session.undo(edit self) -> Text {

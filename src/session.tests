@@ -79,3 +79,26 @@ test "aiming shows the tracks, and costs no swipe" {
   expect session.say("aim c4 n").contains(" 7 [♣]━╋━━█    [♣]━┃")
   expect session == Session(1)
 }
+
+fn Session.follow_hints(edit self) {
+  while @say("hint").strip_prefix("Try ") is some(advice) { _ = @say(advice.trim_suffix(".")) }
+}
+
+test "following the hints wins" {
+  var session = Session(each(1, 3, 6))
+  session.follow_hints()
+  expect session.say("hint").contains("You win!")
+}
+
+test "hints carry on from a good swipe of the player's own" {
+  var session = Session(1)
+  _ = session.say("{session.puzzle.solution[1]}")
+  session.follow_hints()
+  expect session.game.outcome() == :won
+}
+
+test "a hint says so if it finds no way to win" {
+  var session = Session(1)
+  _ = session.say("a1 s")
+  expect session.say("hint") == "I can't see a way to win from here. Try undo."
+}
