@@ -1,5 +1,6 @@
 import cli
 import io
+import ./picture
 import ./puzzle { Number }
 import ./session { Session }
 
@@ -10,12 +11,17 @@ data Options {
 
 Options is cli.Cli { thicket as "THICKET" }
 
+fn show(text: Str) {
+  has_color = Terminal.is_terminal(:output) and Env.get("NO_COLOR") is none
+  Console.print(if has_color { "{picture.colored(text)}\n" } else { "{text}\n" })
+}
+
 fn play(number: Number) {
   var session = Session(number), input = io.stdin()
-  Console.print("{session.welcome()}\n")
+  show(session.welcome())
   while input.read_line() is some(line) {
     reply = session.answer(line) else return
-    Console.print("{reply}\n")
+    show(reply)
   }
 }
 

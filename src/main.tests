@@ -28,3 +28,13 @@ test "refuses a thicket that doesn't exist" with scenarios {
     expect run.exit_code == 2 and run.stdout == ""
   })
 }
+
+test "leaves are green in a terminal, and plain in a pipe" with scenarios {
+  with_tool(() => {
+    expect not run_command("").stdout.contains("\u{1b}")
+    game = start_command("", has_terminal: true)
+    expect becomes_true(1s, () => game.terminal_output().contains("\u{1b}[32m♣\u{1b}[0m"))
+    game.type_text("quit\n")
+    expect game.wait_for_exit(1s) == 0
+  })
+}

@@ -111,3 +111,13 @@ fn Shape.symbol(self) -> Char {
     }
   }
 }
+
+// Adds a terminal's color codes to the symbols that the player most needs to pick out.
+pub fn colored(text: Str) -> Text {
+  var painted: Text = text
+  for (symbol, code) in [("♣", "32"), ("Ü", "1;33"), ("×", "31")] {
+    painted = painted.replace(symbol, "\u{1b}[{code}m{symbol}\u{1b}[0m")
+  }
+
+  painted
+}
