@@ -102,3 +102,28 @@ test "a hint says so if it finds no way to win" {
   _ = session.say("a1 s")
   expect session.say("hint") == "I can't see a way to win from here. Try undo."
 }
+
+type Action = swipe(u8, u8, claws.Direction) | undo | restart | junk(List<u8>)
+
+test "whatever is typed, the printed leaves add up to the starting number" (actions: List<Action>) {
+  set_time_limit(120s)
+  var session = Session(1)
+  for action in actions {
+    _ = match action {
+      :swipe(column, row, direction) =>
+        session.answer("{Char('a' + column % 14)}{row % 10} {direction.name}")
+      :undo => session.answer("undo")
+      :restart => session.answer("restart")
+      :junk(line) => session.answer(concat(["#", line]))
+    }
+
+    view = session.say("look")
+    score = view.lines().first_where(line => line.starts_with("Leaves:")) else panic("no score")
+    counts = score.words().filter_map(word => word.to_int())
+    expect counts.size == 2 and counts.sum() == 17
+
+    // Each leaf that's aloft is in the picture.
+    expect view.lines().filter(line => not line.contains("~")).sum(line => line.count("♣"))
+      == counts[0]
+  }
+}

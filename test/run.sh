@@ -13,3 +13,15 @@ expect_text "out of swipes"
 { head -c 10000000 /dev/zero | tr '\0' x; printf '\nlook\n'; } | "$PROGRAM" 9223372036854775807 > out
 expect_text "Type a square and a direction"
 expect_text "in 4 swipes"
+
+# Following the hints wins a thicket of each size.
+for thicket in 2 5 8; do
+  : > moves
+  for _ in 1 2 3 4; do
+    { cat moves; echo hint; } | "$PROGRAM" "$thicket" > out
+    sed -n 's/^Try \(.*\)\.$/\1/p' out >> moves
+  done
+
+  "$PROGRAM" "$thicket" < moves > out
+  expect_text "You win!"
+done
