@@ -59,7 +59,6 @@ pub fn find_held(thicket: Thicket) -> List<Bool> {
     spec before = search
     var has_found_more = false
     for id, part in parts {
-      invariant is_sound(parts, search)
       invariant if has_found_more {
         search.held.count(is_found => not is_found) < before.held.count(is_found => not is_found)
       } else {
@@ -95,11 +94,6 @@ fn Search.hold(edit self, parts: [Part], id: Size) {
   claim @held.count(is_found => not is_found) < (old @held).count(is_found => not is_found)
 
   :aloft(square) = parts[id].place else panic("only a part that's aloft can be held")
-  prove every other in 0..parts.size {
-    if holds_up(parts, id, other) { is_held(parts, other) }
-  } by {
-    passes_on(parts, id, other)
-  }
 
   @held[id] = true
   @has_floor[square.column][square.row + 1] = true

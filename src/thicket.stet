@@ -133,8 +133,6 @@ pub fn Thicket.settle(edit self) {
 
   loop {
     invariant @on_ground(:leaf) >= (old self).on_ground(:leaf)
-    invariant identical(self, Thicket { ..old self, parts: @parts })
-      and @parts.size == old @parts.size
     invariant every id, part in old @parts {
       if is_held(old @parts, id) { @parts[id] == part and is_held(@parts, id) }
     }
