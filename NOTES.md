@@ -13,3 +13,18 @@
 5. Every thicket can be harvested within its swipe limit without dropping a nest.
 6. I win only by landing enough leaves, within the limit, with every nest aloft.
 7. A line that isn't a swipe never costs me one.
+
+## Other rules
+- A claw shreds the wood in each square that it crosses, including both branches of a crossing.
+- The outer claws start two squares to each side in a straight swipe, and one diagonal step to each side in a slanting one.
+- A swipe has to start inside the thicket, but its claws may run off the edge. One that cuts nothing still counts.
+- A loose piece falls straight down without turning. Anything that's held up can support it, even one leaf or a nest.
+- A piece breaks up as it reaches the ground, so each leaf counts when it lands, and the rest may still lodge. What has landed supports nothing and can't be cut.
+- The game ends as soon as the goal is met, a nest lands or the swipes run out. A swipe that meets the goal and drops a nest loses.
+- Thickets 1 and 2 have 1 nest and 2 swipes, 3 to 5 have 2 nests and 3 swipes, and the rest have 4 of each. A number always gives the same thicket.
+- The goal is 90% of the best harvest that the search finds, rounded down. The first swipe that would land the most leaves always drops a nest.
+- A player who follows the hints from the start always wins. After any other swipe a hint has to search, and can miss a way to win.
+- `next` works whether or not the thicket is won. Nothing is saved between runs.
+- Capitals and extra spaces don't matter, and a blank line shows the thicket again.
+- Output is colored only in a terminal, and not if NO_COLOR is set.
+- Quitting or the end of input exits with 0, win or lose. A bad argument or unreadable input exits with 2.
