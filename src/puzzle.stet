@@ -18,6 +18,10 @@ pub type Puzzle {
   // Every thicket can be harvested within its swipe limit without dropping a nest.
   claim wins(@start, @solution)
   claim @start.swipes.is_empty()
+  // Later thickets have more nests and more swipes.
+  claim (@start.thicket.aloft(:nest), @start.swipe_limit)
+    == if @number <= 2 { (1, 2) } else if @number <= 5 { (2, 3) } else { (4, 4) }
+  claim @solution.size == @start.swipe_limit
 
 table scale_of(number: Number) -> Scale {
   1..=2 => :small
@@ -40,7 +44,7 @@ pub fn Puzzle.new(number: Number) -> Puzzle {
   loop {
     thicket = grow(scale, edit rng)
     unreachable = Game(thicket, thicket.leaves_grown + 1, swipe_limit_of(scale))
-    if thicket.aloft(:nest) < scale.nests or not punishes_greed(unreachable) { continue }
+    if thicket.aloft(:nest) != scale.nests or not punishes_greed(unreachable) { continue }
 
     goal = play_best(unreachable).harvest() * goal_percent / 100
     start = Game(thicket, goal, swipe_limit_of(scale))

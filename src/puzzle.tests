@@ -1,8 +1,8 @@
 import ./claws { Direction }
 import ./sketch { at, sketch }
+import ./squares { Square }
 
-fn expect_fair(number: Number) {
-  puzzle = Puzzle(number)
+fn expect_fair(puzzle: Puzzle) {
   start = puzzle.start
   expect start.outcome() == :playing and start.harvest() == 0 and start.swipes.is_empty()
   expect start.thicket.aloft(:nest) >= 1
@@ -18,9 +18,49 @@ fn expect_fair(number: Number) {
   expect thicket.aloft(:nest) == start.thicket.aloft(:nest)
 }
 
-test "each thicket can be harvested within its limit, with every nest aloft" {
+// This tries every square and direction, so that it doesn't rely on the solver's list of swipes.
+fn expect_greed_drops_a_nest(start: Game) {
+  var endings = List<(Int, Int)>()
+  for row in 1..=start.thicket.height {
+    for column in 1..=start.thicket.width {
+      for direction in Direction.all {
+        end = start.after(Swipe { start: Square { column, row }, direction }).thicket
+        endings.push((end.on_ground(:leaf), end.on_ground(:nest)))
+      }
+    }
+  }
+
+  most = endings.map(((leaves, _)) => leaves).max()
+  expect endings.all(((leaves, nests)) => leaves != most or nests > 0)
+}
+
+fn expect_hard(puzzle: Puzzle, nests: Size, swipes: Size) {
+  start = puzzle.start
+  expect start.thicket.aloft(:nest) == nests and start.swipe_limit == swipes
+  expect puzzle.solution.size == swipes
+  expect_greed_drops_a_nest(start)
+
+  best = play_best(Game(start.thicket, 1000, swipes)).harvest()
+  expect 10 * start.goal <= 9 * best < 10 * (start.goal + 1)
+}
+
+// Thickets are slow to make, so this one test checks all the rules about each.
+test "each thicket can be harvested within its limit, and is as hard as its number says" {
   set_time_limit(120s)
-  expect_fair(each(1, 2, 3, 4, 5, 6, 7, 1000, Int.max_value()))
+  (number, nests, swipes) = each(
+    (1, 1, 2),
+    (2, 1, 2),
+    (3, 2, 3),
+    (4, 2, 3),
+    (5, 2, 3),
+    (6, 4, 4),
+    (7, 4, 4),
+    (1000, 4, 4),
+    (Int.max_value(), 4, 4),
+  )
+  puzzle = Puzzle(number)
+  expect_fair(puzzle)
+  expect_hard(puzzle, nests, swipes)
 }
 
 test "a number always gives the same thicket, and the next number another" {

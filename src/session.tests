@@ -85,6 +85,7 @@ fn Session.follow_hints(edit self) {
 }
 
 test "following the hints wins" {
+  set_time_limit(120s)
   var session = Session(each(1, 3, 6))
   session.follow_hints()
   expect session.say("hint").contains("You win!")
