@@ -38,3 +38,23 @@ test "leaves are green in a terminal, and plain in a pipe" with scenarios {
     expect game.wait_for_exit(1s) == 0
   })
 }
+
+test "nothing is colored if NO_COLOR is set, whatever its value" with scenarios {
+  with_tool(() => {
+    game = start_command(each("NO_COLOR=1", "NO_COLOR=0", "NO_COLOR="), has_terminal: true)
+    game.type_text("aim c4 n\nquit\n")
+    expect game.wait_for_exit(1s) == 0
+
+    output = game.terminal_output()
+    expect output.contains("♣") and output.contains("Ü") and output.contains("×")
+    expect not output.contains("\u{1b}")
+  })
+}
+
+test "a lost game exits with 0, and nothing is read after quit" with scenarios {
+  with_tool(() => {
+    run = run_command("", input: each("a1 s\na1 s\n", "a1 s\na1 s\nquit\nrestart\n"))
+    expect run.exit_code == 0 and run.stderr == ""
+    expect run.stdout.ends_with("13 leaves short. Type undo or restart.\n\n")
+  })
+}

@@ -9,6 +9,12 @@ expect_text() {
 printf 'a1 s\na1 s\n' | "$PROGRAM" > out
 expect_text "out of swipes"
 
+# A folder can't be read as input.
+status=0
+"$PROGRAM" < . > /dev/null 2> out || status=$?
+[ "$status" = 2 ] || { echo "unreadable input exited with $status"; exit 1; }
+expect_text "standard input"
+
 # The largest number, and a line far longer than any command.
 { head -c 10000000 /dev/zero | tr '\0' x; printf '\nlook\n'; } | "$PROGRAM" 9223372036854775807 > out
 expect_text "Type a square and a direction"
