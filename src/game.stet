@@ -1,5 +1,6 @@
 // The rules for winning and losing.
 import ./claws { Swipe }
+import ./rules { is_every_nest_aloft, leaves_landed }
 import ./support
 import ./thicket { Thicket }
 
@@ -22,11 +23,14 @@ pub fn Game.harvest(self) -> Size { @thicket.on_ground(:leaf) }
 pub fn Game.swipes_left(self) -> Size { @swipe_limit - @swipes.size }
 
 pub fn Game.outcome(self) -> Outcome {
-  claim (result == :won)
-    == (@thicket.parts.count(part => part.kind == :leaf and part.place is :ground(_)) >= @goal
-      and every part in @thicket.parts {
-        if part.kind == :nest { part.place is :aloft(_) }
-      })
+  spec is_safe = is_every_nest_aloft(@thicket.parts)
+  spec has_enough = leaves_landed(@thicket.parts) >= @goal
+  claim (result == :won) == (is_safe and has_enough)
+
+  // The game ends as soon as a nest lands, the goal is met or the swipes run out, and no sooner.
+  claim (result == :nest_dropped) == not is_safe
+  claim (result == :out_of_swipes) == (is_safe and not has_enough and @swipes.size == @swipe_limit)
+  claim (result == :playing) == (is_safe and not has_enough and @swipes.size < @swipe_limit)
 
   if @thicket.on_ground(:nest) > 0 {
     :nest_dropped

@@ -23,3 +23,14 @@ test "a swipe that reaches the goal but drops a nest loses" {
   end = game(1, each(1, 2)).after(swipe("g3", :n))
   expect end.harvest() == 1 and end.outcome() == :nest_dropped
 }
+
+test "a dropped nest ends the game, even with swipes left and the goal not met" {
+  expect game(3, 2).after(swipe("g3", :n)).outcome() == :nest_dropped
+}
+
+test "a nest that falls and lodges isn't dropped" {
+  thicket = sketch(7, 7, ["a6 trunk", "g2 trunk", "a6 rrrr*", "d6 u@", "g2 llll*"])
+  end = Game(thicket, 2, 2).after(swipe("b6", :nw))
+  expect end.thicket.parts.any(part => part.kind == :nest and part.square() == at("d4"))
+  expect end.outcome() == :playing
+}
