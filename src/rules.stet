@@ -1,5 +1,7 @@
 // The rules of play, written out plainly for claims to use. None of this is built, and it mustn't
 // share code with the functions that it checks.
+import ./squares { Square }
+import ./support { is_held }
 import ./thicket { Part }
 
 pub spec fn leaves_landed(parts: [Part]) -> Int {
@@ -9,5 +11,72 @@ pub spec fn leaves_landed(parts: [Part]) -> Int {
 pub spec fn is_every_nest_aloft(parts: [Part]) -> Bool {
   every part in parts {
     if part.kind == :nest { part.place is :aloft(_) }
+  }
+}
+
+// Each part that nothing holds moves one row down, which from row 1 is onto the ground.
+pub spec fn one_row_later(parts: [Part]) -> [Part] {
+  range_list(0, parts.size).map(id => match parts[id].place {
+    :aloft(Square { column, row }) if not is_held(parts, id) => Part {
+      ..parts[id],
+      place: if row == 1 { :ground(column) } else { :aloft(Square { column, row: row - 1 }) },
+    }
+    else => parts[id]
+  })
+}
+
+// Where the parts are once they've stopped falling.
+pub spec fn settled(parts: [Part]) -> [Part] {
+  decreases total_height(parts)
+
+  next = one_row_later(parts)
+  if total_height(next) < total_height(parts) { settled(next) } else { parts }
+}
+
+pub spec fn total_height(parts: [Part]) -> Int {
+  parts.sum(part => if part.place is :aloft(square) { square.row } else { 0 })
+}
+
+// No part moves sideways or up, leaves the ground, or changes in any other way.
+pub spec fn falls_straight(before: [Part], after: [Part]) -> Bool {
+  after.size == before.size and every id, part in before {
+    after[id].kind == part.kind and after[id].stem == part.stem and match part.place {
+      :aloft(from) => after[id].place == :ground(from.column)
+        or (after[id].place is :aloft(to) and to.column == from.column and to.row <= from.row)
+      else => after[id].place == part.place
+    }
+  }
+}
+
+pub spec fn is_above(upper: Part, lower: Part) -> Bool {
+  upper.place is :aloft(high)
+    and lower.place is :aloft(low)
+    and high.column == low.column
+    and high.row > low.row
+}
+
+// No part falls into or through another. It stays above each one that was below it, unless that
+// one has landed.
+pub spec fn passes_through_nothing(before: [Part], after: [Part]) -> Bool {
+  after.size == before.size and every upper in 0..before.size {
+    every lower in 0..before.size {
+      if is_above(before[upper], before[lower]) and after[lower].place is :aloft(_) {
+        is_above(after[upper], after[lower])
+      }
+    }
+  }
+}
+
+// A piece doesn't stretch or bend. Two joined parts that end up aloft have fallen equally far.
+pub spec fn keeps_shapes(before: [Part], after: [Part]) -> Bool {
+  after.size == before.size and every id, part in before {
+    if part.stem is some(stem)
+        and stem < before.size
+        and part.place is :aloft(from)
+        and before[stem].place is :aloft(stem_from)
+        and after[id].place is :aloft(to)
+        and after[stem].place is :aloft(stem_to) {
+      from.row - to.row == stem_from.row - stem_to.row
+    }
   }
 }

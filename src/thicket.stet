@@ -2,6 +2,7 @@
 // for good, so that others can name it as their stem.
 
 import ./claws { Swipe }
+import ./rules { falls_straight, keeps_shapes, passes_through_nothing, settled, total_height }
 import ./squares { Column, Row, Square }
 import ./support { find_held, is_held }
 
@@ -117,6 +118,7 @@ pub fn Thicket.cut(edit self, swipe: Swipe) {
 pub fn Thicket.settle(edit self) {
   claim identical(self, Thicket { ..old self, parts: @parts })
   claim @parts.size == old @parts.size
+  claim @parts == settled(old @parts)
 
   // Whatever has a connection or a support stays where it is.
   claim every id, part in old @parts {
@@ -128,10 +130,17 @@ pub fn Thicket.settle(edit self) {
     if part.place is :aloft(_) { is_held(@parts, id) }
   }
 
+  claim falls_straight(old @parts, @parts)
+  claim passes_through_nothing(old @parts, @parts)
+  claim keeps_shapes(old @parts, @parts)
   claim @on_ground(:leaf) >= (old self).on_ground(:leaf)
   claim terminates
 
   loop {
+    invariant settled(@parts) == settled(old @parts)
+    invariant falls_straight(old @parts, @parts)
+    invariant passes_through_nothing(old @parts, @parts)
+    invariant keeps_shapes(old @parts, @parts)
     invariant @on_ground(:leaf) >= (old self).on_ground(:leaf)
     invariant every id, part in old @parts {
       if is_held(old @parts, id) { @parts[id] == part and is_held(@parts, id) }
@@ -150,6 +159,10 @@ pub fn Thicket.settle(edit self) {
 fn Thicket.fall_one_row(edit self) -> Bool {
   claim identical(self, Thicket { ..old self, parts: @parts })
   claim @parts.size == old @parts.size
+  claim @parts == rules.one_row_later(old @parts)
+  claim falls_straight(old @parts, @parts)
+  claim passes_through_nothing(old @parts, @parts)
+  claim keeps_shapes(old @parts, @parts)
 
   // A part falls if, and only if, nothing holds it.
   claim every id, part in old @parts {
@@ -187,8 +200,4 @@ fn Place.lowered(self) -> Place {
   } else {
     :aloft(Square { ..square, row: square.row - 1 })
   }
-}
-
-spec fn total_height(parts: [Part]) -> Int {
-  parts.sum(part => if part.place is :aloft(square) { square.row } else { 0 })
 }
