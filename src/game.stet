@@ -50,6 +50,33 @@ pub fn Game.after(self, swipe: Swipe) -> Game {
   claim result.goal == @goal and result.swipe_limit == @swipe_limit
   claim result.thicket.aloft(:leaf) + result.harvest() == @thicket.leaves_grown
 
+  // The thicket is the old one, cut by this swipe and then settled.
+  spec before = @thicket.parts
+  spec cut = rules.after_cut(before, swipe)
+  claim result.thicket.parts == rules.after_swipe(before, swipe)
+  claim result.thicket.width == @thicket.width and result.thicket.height == @thicket.height
+
+  // What the claws miss is neither shredded nor cut from its stem, and no trunk is harmed.
+  claim every id, part in before {
+    now = result.thicket.parts[id]
+    if not rules.is_crossed(part, swipe) {
+      now.stem == part.stem and (now.place == :shredded) == (part.place == :shredded)
+    }
+  }
+
+  claim every id, part in before {
+    if part.kind == :trunk { result.thicket.parts[id] == part }
+  }
+
+  // Whatever still has a connection or a support stays where it is, and the rest falls cleanly.
+  claim every id, part in cut {
+    if support.is_held(cut, id) { result.thicket.parts[id] == part }
+  }
+
+  claim rules.falls_straight(cut, result.thicket.parts)
+  claim rules.passes_through_nothing(cut, result.thicket.parts)
+  claim rules.keeps_shapes(cut, result.thicket.parts)
+
   // A swipe never takes back a leaf that has landed.
   claim result.harvest() >= @harvest()
 

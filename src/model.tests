@@ -2,6 +2,7 @@
 // walks each claw square by square, and moves whole pieces.
 import random
 import ./claws { Direction, Swipe }
+import ./game { Game, Outcome }
 import ./growth { Scale, grow }
 import ./squares { Square }
 import ./thicket { Kind, Place, Thicket }
@@ -112,5 +113,30 @@ test "every part ends up where the model puts it" (scale: Scale, seed: Int) {
     model.cut(start.column, start.row, direction.name)
     model.settle()
     expect thicket.parts.map(part => part.place) == model.things.map(thing => thing.place())
+  }
+}
+
+fn Model.outcome(self, goal: Size, swipes_left: Int) -> Outcome {
+  landed = @things.filter(thing => thing.row == 0).map(thing => thing.kind)
+  if landed.has(:nest) { return :nest_dropped }
+  if landed.count(kind => kind == :leaf) >= goal { return :won }
+  if swipes_left == 0 { :out_of_swipes } else { :playing }
+}
+
+type Goal = Size where 1 <= it <= 12
+
+test "a whole game goes as the model's does" (scale: Scale, seed: Int, goal: Goal) {
+  var rng = random.new(seed)
+  var game = Game(grow(scale, edit rng), goal, 4)
+  var model = model_of(game.thicket)
+  for swipes_left in reverse 0..4 {
+    start = Square { column: rng.between(1, scale.width), row: rng.between(1, scale.height) }
+    direction = Direction.all[rng.below(8)]
+    game = game.after(Swipe { start, direction })
+    model.cut(start.column, start.row, direction.name)
+    model.settle()
+    expect game.thicket.parts.map(part => part.place) == model.things.map(thing => thing.place())
+    expect game.outcome() == model.outcome(goal, swipes_left)
+    if game.outcome() != :playing { return }
   }
 }

@@ -1,5 +1,6 @@
 // The rules of play, written out plainly for claims to use. None of this is built, and it mustn't
 // share code with the functions that it checks.
+import ./claws { Swipe }
 import ./squares { Square }
 import ./support { is_held }
 import ./thicket { Part }
@@ -13,6 +14,21 @@ pub spec fn is_every_nest_aloft(parts: [Part]) -> Bool {
     if part.kind == :nest { part.place is :aloft(_) }
   }
 }
+
+pub spec fn is_crossed(part: Part, swipe: Swipe) -> Bool {
+  part.place is :aloft(square) and swipe.crosses(square)
+}
+
+// The parts just after the claws have passed, before anything falls.
+pub spec fn after_cut(parts: [Part], swipe: Swipe) -> [Part] {
+  parts.map(part => match part.kind {
+    :wood if is_crossed(part, swipe) => Part { ..part, place: :shredded }
+    :leaf | :nest if is_crossed(part, swipe) => Part { ..part, stem: none }
+    else => part
+  })
+}
+
+pub spec fn after_swipe(parts: [Part], swipe: Swipe) -> [Part] { settled(after_cut(parts, swipe)) }
 
 // Each part that nothing holds moves one row down, which from row 1 is onto the ground.
 pub spec fn one_row_later(parts: [Part]) -> [Part] {

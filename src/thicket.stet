@@ -94,6 +94,7 @@ pub fn Thicket.rooted(self) -> List<Bool> {
 pub fn Thicket.cut(edit self, swipe: Swipe) {
   claim identical(self, Thicket { ..old self, parts: @parts })
   claim @parts.size == old @parts.size
+  claim @parts == rules.after_cut(old @parts, swipe)
   claim every id, part in old @parts {
     is_crossed = part.place is :aloft(square) and swipe.crosses(square)
     @parts[id] == match part.kind {
