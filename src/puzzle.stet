@@ -3,6 +3,7 @@ import random
 import ./claws { Swipe }
 import ./game { Game }
 import ./growth { Scale, grow }
+import ./rules { after_swipes, can_make, is_solution }
 import ./solver { cutting_swipes, play_best }
 
 pub type Number = Int where it >= 1
@@ -16,7 +17,7 @@ pub type Puzzle {
   pub readonly solution: List<Swipe>,
 }
   // Every thicket can be harvested within its swipe limit without dropping a nest.
-  claim wins(@start, @solution)
+  claim is_solution(@start, @solution)
   claim @start.swipes.is_empty()
   // Later thickets have more nests and more swipes.
   claim (@start.thicket.aloft(:nest), @start.swipe_limit)
@@ -80,10 +81,18 @@ fn punishes_greed(start: Game) -> Bool {
 
 // Says whether a player could make these swipes, and would win with the last of them.
 pub fn wins(start: Game, swipes: [Swipe]) -> Bool {
+  claim result == is_solution(start, swipes)
   claim if result { swipes.size <= start.swipes_left() }
 
   var game = start
-  for swipe in swipes {
+  for made, swipe in swipes {
+    invariant can_make(start, swipes[..made])
+    invariant game.thicket.parts == after_swipes(start.thicket.parts, swipes[..made])
+    invariant game.swipes.size == start.swipes.size + made
+    invariant game.goal == start.goal and game.swipe_limit == start.swipe_limit
+    invariant game.thicket.width == start.thicket.width
+      and game.thicket.height == start.thicket.height
+
     if game.outcome() != :playing or not game.thicket.has(swipe.start) { return false }
     game = game.after(swipe)
   }

@@ -1,9 +1,10 @@
 // The rules of play, written out plainly for claims to use. None of this is built, and it mustn't
 // share code with the functions that it checks.
 import ./claws { Swipe }
+import ./game { Game }
 import ./squares { Square }
 import ./support { is_held }
-import ./thicket { Part }
+import ./thicket { Part, Thicket }
 
 pub spec fn leaves_landed(parts: [Part]) -> Int {
   parts.count(part => part.kind == :leaf and part.place is :ground(_))
@@ -95,4 +96,30 @@ pub spec fn keeps_shapes(before: [Part], after: [Part]) -> Bool {
       from.row - to.row == stem_from.row - stem_to.row
     }
   }
+}
+
+pub spec fn after_swipes(parts: [Part], swipes: [Swipe]) -> [Part] {
+  last = swipes.last() else return parts
+  after_swipe(after_swipes(parts, swipes[..swipes.size - 1]), last)
+}
+
+pub spec fn starts_inside(swipe: Swipe, thicket: Thicket) -> Bool {
+  swipe.start.column <= thicket.width and swipe.start.row <= thicket.height
+}
+
+// Says whether a player could make these swipes in turn. They're within the limit, and each starts
+// inside the thicket, before the game has been won or lost.
+pub spec fn can_make(start: Game, swipes: [Swipe]) -> Bool {
+  start.swipes.size + swipes.size <= start.swipe_limit and every made, swipe in swipes {
+    parts = after_swipes(start.thicket.parts, swipes[..made])
+    starts_inside(swipe, start.thicket)
+      and is_every_nest_aloft(parts)
+      and leaves_landed(parts) < start.goal
+  }
+}
+
+// Says whether a player could make these swipes, and they'd land the goal with every nest aloft.
+pub spec fn is_solution(start: Game, swipes: [Swipe]) -> Bool {
+  end = after_swipes(start.thicket.parts, swipes)
+  can_make(start, swipes) and leaves_landed(end) >= start.goal and is_every_nest_aloft(end)
 }
