@@ -1,9 +1,10 @@
 // One sitting at the game. It turns each line that the player types into the text of a reply.
 import ./claws { Swipe, reach }
-import ./commands
+import ./commands { Command }
 import ./game { Game }
 import ./picture { draw }
 import ./puzzle { Number, Puzzle }
+import ./rules
 
 const help = """
   You're a hungry therizinosaurus. Land enough leaves, but don't drop a nest.
@@ -31,20 +32,45 @@ pub type Session {
   game: Game,
   past: List<Game> = [],  // the game before each of its swipes
 }
-  // The starting number of leaves, the goal and the limit stay as the puzzle set them.
-  claim has_same_terms(@game, @puzzle.start)
+  // The game is always what the player's swipes have made of the puzzle.
+  claim leads_to(@puzzle.start, @game)
   claim every index, earlier in @past {
-    has_same_terms(earlier, @puzzle.start) and earlier.swipes.size == index
+    leads_to(@puzzle.start, earlier) and earlier.swipes == @game.swipes.first_items(index)
   }
   claim @game.swipes.size == @past.size
 
+// The starting number of leaves, the size, the goal and the limit stay as the puzzle set them.
 spec fn has_same_terms(a: Game, b: Game) -> Bool {
   a.thicket.leaves_grown == b.thicket.leaves_grown
+    and a.thicket.width == b.thicket.width
+    and a.thicket.height == b.thicket.height
     and a.goal == b.goal
     and a.swipe_limit == b.swipe_limit
 }
 
+spec fn leads_to(start: Game, game: Game) -> Bool {
+  has_same_terms(game, start)
+    and rules.can_make(start, game.swipes)
+    and game.thicket.parts == rules.after_swipes(start.thicket.parts, game.swipes)
+}
+
+// What a command does to the puzzle and the list of swipes, which between them fix the rest.
+spec fn is_carried_out(command: Command, before: Session, after: Session) -> Bool {
+  (made, is_same_puzzle) = (before.game.swipes, after.puzzle == before.puzzle)
+  match command {
+    :swipe(swipe) if before.game.outcome() == :playing =>
+      is_same_puzzle and after.game.swipes == made + [swipe]
+    :undo if made.size > 0 => is_same_puzzle and after.game.swipes == made[..made.size - 1]
+    :restart => is_same_puzzle and after.game.swipes.size == 0
+    :next if before.puzzle.number < Int.max_value() =>
+      after.puzzle.number == before.puzzle.number + 1 and after.game.swipes.size == 0
+    :swipe(_) | :undo | :next | :aim(_) | :hint | :look | :help | :quit => identical(after, before)
+  }
+}
+
 pub fn Session.new(number: Number) -> Session {
+  claim result.puzzle.number == number and result.game == result.puzzle.start
+
   puzzle = Puzzle(number)
   Session { game: puzzle.start, puzzle }
 }
@@ -57,6 +83,15 @@ pub fn Session.answer(edit self, line: [u8]) -> Text? {
   claim if @game.swipes.size > old @game.swipes.size {
     commands.parse(line, old @game.thicket) is :swipe(swipe)
       and @game.swipes == old @game.swipes + [swipe]
+  }
+
+  // A mistyped line changes nothing, and any other does just what it says.
+  claim if commands.parse(line, old @game.thicket) fails {
+    identical(self, old self) and result is not none
+  }
+
+  claim if commands.parse(line, old @game.thicket) returns command {
+    is_carried_out(command, old self, self) and (result is none) == (command == :quit)
   }
 
   command = commands.parse(line, @game.thicket) catch mistake { return mistake.message }
@@ -75,6 +110,8 @@ pub fn Session.answer(edit self, line: [u8]) -> Text? {
 }
 
 fn Session.swipe(edit self, swipe: Swipe) -> Text {
+  proved require rules.starts_inside(swipe, @game.thicket)
+
   if @game.outcome() != :playing { return verdict(@game) }
 
   before = @game

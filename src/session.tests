@@ -45,9 +45,13 @@ test "once a nest has dropped, no more swipes are made" {
 
 test "mistakes and questions change nothing" {
   var session = Session(1)
-  before = session.game
-  for line in ["", "look", "help", "chomp", "z9 n", "c4", "c4 up"] { _ = session.say(line) }
-  expect session.game == before
+  for _ in 0..each(0, 1, 2) { _ = session.say("c4 n") }
+
+  before = session
+  for line in ["", "look", "help", "hint", "aim k2 n", "chomp", "z9 n", "c4", "c4 up", "undo 1"] {
+    _ = session.say(line)
+    expect session == before
+  }
 }
 
 test "undo takes back one swipe at a time, even after the game is lost" {
