@@ -3,7 +3,7 @@ import random
 import ./claws { Swipe }
 import ./game { Game }
 import ./growth { Scale, grow }
-import ./rules { after_swipes, can_make, is_solution }
+import ./rules { after_swipes, can_make, is_solution, leads_to }
 import ./solver { cutting_swipes, play_best }
 
 pub type Number = Int where it >= 1
@@ -60,6 +60,24 @@ pub fn Puzzle.new(number: Number) -> Puzzle {
 
 // Returns the next swipe of a way to win, or none if the search can't find one.
 pub fn Puzzle.hint(self, game: Game) -> Swipe? {
+  proved require leads_to(@start, game)
+
+  // A hint never misleads. After the swipe that it gives, the thicket can still be won.
+  claim if result is some(swipe) {
+    any swipes: [Swipe] {
+      is_solution(@start, swipes) and (game.swipes + [swipe]).is_prefix_of(swipes)
+    }
+  }
+
+  // A player who follows the hints from the start always gets another, until they've won.
+  claim if game.swipes.is_prefix_of(@solution) {
+    if result is some(swipe) {
+      game.outcome() == :playing and (game.swipes + [swipe]).is_prefix_of(@solution)
+    } else {
+      game.outcome() == :won
+    }
+  }
+
   made = game.swipes.size
   if game.swipes == @solution.first_items(made) { return @solution.get(made) }
 

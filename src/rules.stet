@@ -123,3 +123,20 @@ pub spec fn is_solution(start: Game, swipes: [Swipe]) -> Bool {
   end = after_swipes(start.thicket.parts, swipes)
   can_make(start, swipes) and leaves_landed(end) >= start.goal and is_every_nest_aloft(end)
 }
+
+// The starting number of leaves, the size, the goal and the limit are the same.
+spec fn has_same_terms(a: Game, b: Game) -> Bool {
+  a.thicket.leaves_grown == b.thicket.leaves_grown
+    and a.thicket.width == b.thicket.width
+    and a.thicket.height == b.thicket.height
+    and a.goal == b.goal
+    and a.swipe_limit == b.swipe_limit
+}
+
+// Says whether a game is what a player would get by making its swipes from this start.
+pub spec fn leads_to(start: Game, game: Game) -> Bool {
+  has_same_terms(game, start)
+    and can_make(start, game.swipes)
+    and game.thicket.parts == after_swipes(start.thicket.parts, game.swipes)
+    and start.swipes.is_empty()
+}

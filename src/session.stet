@@ -4,7 +4,7 @@ import ./commands { Command }
 import ./game { Game }
 import ./picture { draw }
 import ./puzzle { Number, Puzzle }
-import ./rules
+import ./rules { leads_to }
 
 const help = """
   You're a hungry therizinosaurus. Land enough leaves, but don't drop a nest.
@@ -38,21 +38,6 @@ pub type Session {
     leads_to(@puzzle.start, earlier) and earlier.swipes == @game.swipes.first_items(index)
   }
   claim @game.swipes.size == @past.size
-
-// The starting number of leaves, the size, the goal and the limit stay as the puzzle set them.
-spec fn has_same_terms(a: Game, b: Game) -> Bool {
-  a.thicket.leaves_grown == b.thicket.leaves_grown
-    and a.thicket.width == b.thicket.width
-    and a.thicket.height == b.thicket.height
-    and a.goal == b.goal
-    and a.swipe_limit == b.swipe_limit
-}
-
-spec fn leads_to(start: Game, game: Game) -> Bool {
-  has_same_terms(game, start)
-    and rules.can_make(start, game.swipes)
-    and game.thicket.parts == rules.after_swipes(start.thicket.parts, game.swipes)
-}
 
 // What a command does to the puzzle and the list of swipes, which between them fix the rest.
 spec fn is_carried_out(command: Command, before: Session, after: Session) -> Bool {

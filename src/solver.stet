@@ -2,6 +2,7 @@
 // finds.
 import ./claws { Direction, Swipe }
 import ./game { Game }
+import ./rules { leads_to, starts_inside }
 import ./squares { Square }
 import ./thicket { Thicket }
 
@@ -10,12 +11,22 @@ const beam_width = 6  // how many positions are searched further after each swip
 // Plays on from this position, and returns the best game that it finds with no nest dropped. That's
 // a win in as few swipes as it can, or else the largest harvest.
 pub fn play_best(game: Game) -> Game {
+  claim plays_on(game, result)
+
   var best = game, beam: List<Game> = [game]
   while beam.size > 0 and best.outcome() != :won {
+    invariant plays_on(game, best) and every kept in beam { plays_on(game, kept) }
+
     var next = List<Game>()
     for position in beam {
+      invariant every kept in next { plays_on(game, kept) }
+
       if position.outcome() != :playing { continue }
-      for swipe in cutting_swipes(position.thicket) { admit(edit next, position.after(swipe)) }
+      for swipe in cutting_swipes(position.thicket) {
+        invariant every kept in next { plays_on(game, kept) }
+
+        admit(edit next, position.after(swipe))
+      }
     }
 
     if next.first() is some(leader) and leader.harvest() > best.harvest() { best = leader }
@@ -25,9 +36,18 @@ pub fn play_best(game: Game) -> Game {
   best
 }
 
+// The later game has the earlier one's swipes and perhaps more, which a player could really make.
+pub spec fn plays_on(earlier: Game, later: Game) -> Bool {
+  earlier.swipes.is_prefix_of(later.swipes) and every start: Game {
+    if leads_to(start, earlier) { leads_to(start, later) }
+  }
+}
+
 // Keeps the beam sorted with the largest harvest first. Games that have landed the same leaves
 // count as one, or else the beam would fill up with slight variations of a single swipe.
 fn admit(edit beam: List<Game>, take game: Game) {
+  claim every kept in beam { kept == old game or (old beam).has(kept) }
+
   if game.outcome() == :nest_dropped { return }
 
   harvest = game.harvest()
@@ -50,6 +70,8 @@ fn has_same_harvest(a: Thicket, b: Thicket) -> Bool {
 
 // Lists one swipe for each set of parts that can be cut at once.
 pub fn cutting_swipes(thicket: Thicket) -> List<Swipe> {
+  claim every swipe in result { starts_inside(swipe, thicket) }
+
   var swipes = List<Swipe>(), seen = Set<List<Size>>()
   for direction in Direction.all {
     for row in 1..=thicket.height {
