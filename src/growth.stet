@@ -1,6 +1,7 @@
 // Grows a random thicket: trunks, then boughs and twigs, and then nests and leaves.
 import random { Rng }
 import ./claws { Direction }
+import ./rules { is_uncut }
 import ./squares { Column, Row, Square }
 import ./thicket { Kind, Thicket }
 
@@ -14,8 +15,11 @@ pub table Scale | width: Column | height: Row | trunks: Size | nests: Size {
 data Occupant { id: Size, heading: Direction, is_crossing: Bool }
 
 type Grower { thicket: Thicket, occupants: Map<Square, Occupant> = Map() }
+  claim is_uncut(@thicket.parts)
 
 pub fn grow(scale: Scale, edit rng: Rng) -> Thicket {
+  claim is_uncut(result.parts)
+
   var grower = Grower { thicket: Thicket.new(scale.width, scale.height) }
   for index in 0..scale.trunks {
     // The trunks are spread evenly, give or take a column.
@@ -128,6 +132,8 @@ fn Grower.bud(edit self, kind: Kind, stem: Size, side: Direction) {
 }
 
 fn Grower.add(edit self, kind: Kind, square: Square, stem: Size?, heading: Direction) -> Size {
+  proved require kind == :trunk or stem is not none
+
   id = @thicket.sprout(kind, square, stem)
   @occupants[square] = Occupant { id, heading, is_crossing: @occupants.has(square) }
   id

@@ -19,6 +19,8 @@ pub type Puzzle {
   // Every thicket can be harvested within its swipe limit without dropping a nest.
   claim is_solution(@start, @solution)
   claim @start.swipes.is_empty()
+  // At the start, everything is aloft and joined to a trunk.
+  claim rules.is_uncut(@start.thicket.parts) and rules.is_at_rest(@start.thicket.parts)
   // Later thickets have more nests and more swipes.
   claim (@start.thicket.aloft(:nest), @start.swipe_limit)
     == if @number <= 2 { (1, 2) } else if @number <= 5 { (2, 3) } else { (4, 4) }
@@ -44,6 +46,7 @@ pub fn Puzzle.new(number: Number) -> Puzzle {
   var rng = random.new(number)
   loop {
     thicket = grow(scale, edit rng)
+    proof rules.uncut_is_at_rest(thicket.parts)
     unreachable = Game(thicket, thicket.leaves_grown + 1, swipe_limit_of(scale))
     if thicket.aloft(:nest) != scale.nests or not punishes_greed(unreachable) { continue }
 

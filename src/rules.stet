@@ -16,6 +16,13 @@ pub spec fn is_every_nest_aloft(parts: [Part]) -> Bool {
   }
 }
 
+// Every part is aloft, and is a trunk or grew from an earlier part that it's still joined to.
+pub spec fn is_uncut(parts: [Part]) -> Bool {
+  every id, part in parts {
+    part.place is :aloft(_) and (part.kind == :trunk or (part.stem is some(stem) and stem < id))
+  }
+}
+
 pub spec fn is_crossed(part: Part, swipe: Swipe) -> Bool {
   part.place is :aloft(square) and swipe.crosses(square)
 }
@@ -52,6 +59,30 @@ pub spec fn settled(parts: [Part]) -> [Part] {
 
 pub spec fn total_height(parts: [Part]) -> Int {
   parts.sum(part => if part.place is :aloft(square) { square.row } else { 0 })
+}
+
+pub spec fn is_at_rest(parts: [Part]) -> Bool {
+  every id, part in parts {
+    if part.place is :aloft(_) { is_held(parts, id) }
+  }
+}
+
+pub proof fn uncut_is_at_rest(parts: [Part]) {
+  require is_uncut(parts)
+  claim is_at_rest(parts)
+
+  prove every id in 0..parts.size { is_held(parts, id) } by { uncut_part_is_held(parts, id) }
+}
+
+proof fn uncut_part_is_held(parts: [Part], id: Int) {
+  require is_uncut(parts) and 0 <= id < parts.size
+  claim is_held(parts, id)
+  decreases id
+
+  if parts[id].kind != :trunk and parts[id].stem is some(stem) {
+    uncut_part_is_held(parts, stem)
+    support.passes_on(parts, stem, id)
+  }
 }
 
 // No part moves sideways or up, leaves the ground, or changes in any other way.

@@ -38,6 +38,9 @@ pub type Session {
     leads_to(@puzzle.start, earlier) and earlier.swipes == @game.swipes.first_items(index)
   }
   claim @game.swipes.size == @past.size
+  // The player never sees anything hang in midair.
+  claim rules.is_at_rest(@game.thicket.parts)
+  claim every earlier in @past { rules.is_at_rest(earlier.thicket.parts) }
 
 // What a command does to the puzzle and the list of swipes, which between them fix the rest.
 spec fn is_carried_out(command: Command, before: Session, after: Session) -> Bool {
