@@ -3,7 +3,7 @@ import random
 import ./claws { Swipe }
 import ./game { Game }
 import ./growth { Scale, grow }
-import ./rules { after_swipes, can_make, is_solution, leads_to }
+import ./rules { after_swipe, after_swipes, can_make, is_solution, leads_to, leaves_landed }
 import ./solver { cutting_swipes, play_best }
 
 pub type Number = Int where it >= 1
@@ -25,6 +25,8 @@ pub type Puzzle {
   claim (@start.thicket.aloft(:nest), @start.swipe_limit)
     == if @number <= 2 { (1, 2) } else if @number <= 5 { (2, 3) } else { (4, 4) }
   claim @solution.size == @start.swipe_limit
+  // The first swipe that would land the most leaves drops a nest.
+  claim rules.is_greed_punished(@start.thicket)
 
 table scale_of(number: Number) -> Scale {
   1..=2 => :small
@@ -90,13 +92,29 @@ pub fn Puzzle.hint(self, game: Game) -> Swipe? {
 
 // Says whether every first swipe that lands the most leaves also drops a nest.
 fn punishes_greed(start: Game) -> Bool {
+  spec parts = start.thicket.parts
+  proved require rules.is_uncut(parts)
+  claim if result { rules.is_greed_punished(start.thicket) }
+
+  swipes = cutting_swipes(start.thicket)
   var most_safely = 0, most = 0
-  for swipe in cutting_swipes(start.thicket) {
+  for tried, swipe in swipes {
+    invariant most == 0
+      or any greedy in swipes { leaves_landed(after_swipe(parts, greedy)) == most }
+    invariant most_safely >= 0 and every safe in swipes[..tried] {
+      end = after_swipe(parts, safe)
+      if rules.is_every_nest_aloft(end) { leaves_landed(end) <= most_safely }
+    }
+
     next = start.after(swipe)
     most = max(most, next.harvest())
     if next.outcome() != :nest_dropped { most_safely = max(most_safely, next.harvest()) }
   }
 
+  // A swipe that isn't listed may cut nothing, and then it lands nothing.
+  proof rules.uncut_is_at_rest(parts)
+  prove rules.one_row_later(parts) == parts
+  prove rules.settled(parts) == parts and leaves_landed(parts) == 0
   most > most_safely
 }
 

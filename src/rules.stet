@@ -171,3 +171,17 @@ pub spec fn leads_to(start: Game, game: Game) -> Bool {
     and game.thicket.parts == after_swipes(start.thicket.parts, game.swipes)
     and start.swipes.is_empty()
 }
+
+// For each first swipe that spares the nests, there's another that would land more leaves. So the
+// one that lands the most drops a nest.
+pub spec fn is_greed_punished(thicket: Thicket) -> Bool {
+  every safe: Swipe {
+    end = after_swipe(thicket.parts, safe)
+    if starts_inside(safe, thicket) and is_every_nest_aloft(end) {
+      any greedy: Swipe {
+        starts_inside(greedy, thicket)
+          and leaves_landed(after_swipe(thicket.parts, greedy)) > leaves_landed(end)
+      }
+    }
+  }
+}
