@@ -36,6 +36,23 @@ test "a swipe that cuts nothing still counts" {
   expect session.say("a1 s").contains("You're out of swipes, and 13 leaves short.")
 }
 
+test "the score counts a dropped nest as no longer aloft" {
+  var session = Session(1)
+  reply = session.say("{swipe_that_ends(session.game, :nest_dropped)}")
+  expect reply.contains("Nests aloft: 0.") and reply.contains("~Ü~")
+}
+
+test "a second swipe reports its own leaves, and the score has them all" {
+  var session = Session(1)
+  _ = session.say("d3 n")
+  reply = session.say("k2 n")
+  expect reply.lines().first() == "Swish! You land 5 leaves."
+  expect reply.lines().last_items(2) == [
+    "Leaves: 2 aloft, 15 on the ground. Nests aloft: 1.",
+    "Lunch is served, and every nest is safe. You win! Type next for more.",
+  ]
+}
+
 test "once a nest has dropped, no more swipes are made" {
   var session = Session(1)
   expect session.say("{swipe_that_ends(session.game, :nest_dropped)}").contains("A nest has hit")
