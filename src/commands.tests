@@ -19,3 +19,41 @@ test "each mistake gets its own message" {
   expect typed(each("n1 n", "a0 n", "a11 n", "a99999999999999999999 n")) fails :off_thicket
   expect typed(each("c4", "c4 up", "c4 n e", "aim c4")) fails :bad_direction
 }
+
+test "each word gives its own command, and only when it's alone" {
+  for (word, command) in [
+    ("look", Command.look),
+    ("hint", :hint),
+    ("undo", :undo),
+    ("restart", :restart),
+    ("next", :next),
+    ("help", :help),
+    ("?", :help),
+    ("quit", :quit),
+  ] {
+    expect typed(word) == command and typed(" {word.upper_ascii()}\t") == command
+    expect typed("{word} c4 n") fails :unknown
+    expect typed("c4 n {word}") fails :bad_direction
+  }
+}
+
+test "an aim reads back as an aim, and never as a swipe" (swipe: Swipe) {
+  expect parse("aim {swipe}", Thicket(26, 14)) == :aim(swipe)
+}
+
+fn is_read_as_swipe(line: Str) -> Bool {
+  (typed(line) catch _ { return false }) is :swipe(_)
+}
+
+test "of all lines of up to three words, only a square and a direction is a swipe" {
+  words = ["", "c4", "m10", "n10", "m11", "c0", "c4n", "c", "4", "n", "sw", "north", "aim", "undo"]
+  for first in words {
+    for second in words {
+      for third in words {
+        line = "{first} {second} {third}"
+        is_swipe = line.words().list() is ["c4" | "m10", "n" | "sw"]
+        expect is_read_as_swipe(line) == is_swipe
+      }
+    }
+  }
+}
