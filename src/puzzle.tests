@@ -68,6 +68,16 @@ test "a number always gives the same thicket, and the next number another" {
   expect Puzzle(1).start != Puzzle(2).start
 }
 
+// A change to the growth or the search would give players other thickets for the same numbers.
+test "a number gives the thicket that it gave in earlier versions" {
+  set_time_limit(120s)
+  (number, goal, solution) =
+    each((1, 13, "d3 n, k2 n"), (3, 18, "e4 ne, n3 n, b5 ne"), (6, 23, "t3 n, l3 ne, t7 n, f5 ne"))
+  puzzle = Puzzle(number)
+  expect puzzle.start.goal == goal
+  expect puzzle.solution.map(swipe => "{swipe}").join(", ") == solution
+}
+
 fn swipe(start: Str, direction: Direction) -> Swipe { Swipe { start: at(start), direction } }
 
 test "the check of a solution rejects each way of not winning" {
