@@ -22,7 +22,7 @@ pub type Puzzle {
   // At the start, everything is aloft and joined to a trunk.
   claim rules.is_uncut(@start.thicket.parts) and rules.is_at_rest(@start.thicket.parts)
   // Later thickets have more nests and more swipes.
-  claim (@start.thicket.aloft(:nest), @start.swipe_limit)
+  claim (@start.thicket.parts.count(part => part.kind == :nest), @start.swipe_limit)
     == if @number <= 2 { (1, 2) } else if @number <= 5 { (2, 3) } else { (4, 4) }
   claim @solution.size == @start.swipe_limit
   // The first swipe that would land the most leaves drops a nest.
