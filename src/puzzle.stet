@@ -113,7 +113,6 @@ fn punishes_greed(start: Game) -> Bool {
 
   // A swipe that isn't listed may cut nothing, and then it lands nothing.
   proof rules.uncut_is_at_rest(parts)
-  prove rules.one_row_later(parts) == parts
   prove rules.settled(parts) == parts and leaves_landed(parts) == 0
   most > most_safely
 }
@@ -127,10 +126,6 @@ pub fn wins(start: Game, swipes: [Swipe]) -> Bool {
   for made, swipe in swipes {
     invariant can_make(start, swipes[..made])
     invariant game.thicket.parts == after_swipes(start.thicket.parts, swipes[..made])
-    invariant game.swipes.size == start.swipes.size + made
-    invariant game.goal == start.goal and game.swipe_limit == start.swipe_limit
-    invariant game.thicket.width == start.thicket.width
-      and game.thicket.height == start.thicket.height
 
     if game.outcome() != :playing or not game.thicket.has(swipe.start) { return false }
     game = game.after(swipe)

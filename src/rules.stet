@@ -79,10 +79,7 @@ proof fn uncut_part_is_held(parts: [Part], id: Int) {
   claim is_held(parts, id)
   decreases id
 
-  if parts[id].kind != :trunk and parts[id].stem is some(stem) {
-    uncut_part_is_held(parts, stem)
-    support.passes_on(parts, stem, id)
-  }
+  if parts[id].kind != :trunk and parts[id].stem is some(stem) { uncut_part_is_held(parts, stem) }
 }
 
 // No part moves sideways or up, leaves the ground, or changes in any other way.

@@ -23,6 +23,7 @@ pub fn play_best(game: Game) -> Game {
 
       if position.outcome() != :playing { continue }
       for swipe in cutting_swipes(position.thicket) {
+        // One more swipe from a game that's still being played is one that a player could make.
         invariant every kept in next { plays_on(game, kept) }
 
         admit(edit next, position.after(swipe))

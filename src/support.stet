@@ -125,7 +125,7 @@ spec fn has_no_news(parts: [Part], search: Search, id: Int) -> Bool {
     }
 }
 
-pub proof fn passes_on(parts: [Part], holder: Int, id: Int) {
+proof fn passes_on(parts: [Part], holder: Int, id: Int) {
   claim if is_held(parts, holder) and holds_up(parts, holder, id) { is_held(parts, id) }
 }
 

@@ -139,10 +139,14 @@ pub fn Thicket.settle(edit self) {
 
   loop {
     invariant settled(@parts) == settled(old @parts)
-    invariant falls_straight(old @parts, @parts)
-    invariant passes_through_nothing(old @parts, @parts)
-    invariant keeps_shapes(old @parts, @parts)
     invariant @on_ground(:leaf) >= (old self).on_ground(:leaf)
+
+    // Each row of the fall keeps these rules, so the whole fall does.
+    invariant falls_straight(old @parts, @parts)
+      and passes_through_nothing(old @parts, @parts)
+      and keeps_shapes(old @parts, @parts)
+
+    // What was held at first is still held, so no later row moves it.
     invariant every id, part in old @parts {
       if is_held(old @parts, id) { @parts[id] == part and is_held(@parts, id) }
     }
