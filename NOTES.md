@@ -12,7 +12,9 @@
 4. A swipe cuts what its three evenly spaced claws cross, and nothing else.
 5. Every thicket can be harvested within its swipe limit without dropping a nest.
 6. I win only by landing enough leaves, within the limit, with every nest aloft.
-7. A line that isn't a swipe never costs me one.
+7. A line that isn't a swipe never costs me one. A mistyped line, `aim`, `hint`, `look` and `help` change nothing.
+8. A falling piece never moves sideways, or passes through anything.
+9. A hint never leads me to a position that can't be won.
 
 ## Other rules
 - A claw shreds the wood in each square that it crosses, including both branches of a crossing.
@@ -26,5 +28,5 @@
 - A player who follows the hints from the start always wins. After any other swipe a hint has to search, and can miss a way to win.
 - `next` works whether or not the thicket is won. Nothing is saved between runs.
 - Capitals and extra spaces don't matter, and a blank line shows the thicket again.
-- Output is colored only in a terminal, and not if NO_COLOR is set.
+- Output is colored only in a terminal, and not if NO_COLOR is set, even to nothing.
 - Quitting or the end of input exits with 0, win or lose. A bad argument or unreadable input exits with 2.

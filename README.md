@@ -38,20 +38,42 @@ that's joined to a trunk (█), and thin lines are loose wood. At `━┃━` tw
 joining, though one can snag on the other.
 
 ## How sure it is
+The claims compare the game with the plain rules in src/rules.stet, and with what src/support.stet
+counts as held up.
+
 **Proved**
-- A piece falls only when it has no remaining connection or support, and after a swipe nothing is
-  left hanging in midair. Settling always comes to an end.
-- Leaves aloft and leaves on the ground always add up to the starting number.
-- A cut takes all the wood, leaves and nests that the three claws cross, and changes nothing else.
-- A game is won exactly when enough leaves have landed and every nest is aloft, and it never has
-  more swipes than its limit.
-- Only a line that's read as a swipe can use one up. How lines are read is only tested.
+- A swipe cuts all the wood, leaves and nests that the three claws cross, and nothing else. Every
+  part then ends up just where the rules put it. The claws' reach and the compass directions are
+  taken as given, and are only tested.
+- A piece falls only when it has no remaining connection or support. It falls straight down, keeps
+  its shape until it meets the ground, and never passes into or through anything below it.
+- Nothing hangs in midair, at the start or after any line. Settling always comes to an end.
+- Leaves aloft and leaves on the ground always add up to the starting number. At the start, they're
+  all aloft.
+- A game is won exactly when enough leaves have landed and every nest is aloft. Otherwise it's lost
+  exactly when a nest is on the ground or the swipes have run out. No swipe is made after that.
+- The thicket in play is always what your swipes have made of the one that you began with.
+- A line that's read as a swipe makes just that swipe, if the game isn't over. `undo` takes back
+  one, `restart` takes back all, and `next` begins the next thicket. Any other line changes nothing.
+  How a line is read is only tested, except that a swipe is proved to start inside the thicket.
+- After the swipe that a hint gives, the thicket can still be won. If you follow the hints from the
+  start, there's always another until you've won. Printing that swipe is only tested. After a swipe
+  of your own, a hint can miss a way to win.
 
 **Checked at run time**
-- Every thicket can be harvested within its swipe limit without dropping a nest. Before a thicket is
-  shown, a solution is played through, and it's proved that no thicket can skip that check. That the
-  search for a thicket ends is only tested.
+
+Thickets are grown at random until one passes the checks below. It's proved that no thicket can be
+shown without passing them, and that one which passes really keeps these rules. That the search for
+one ends is only tested.
+- It can be harvested within its swipe limit without dropping a nest, by swipes that a player could
+  make.
+- It has as many nests and swipes as its number calls for.
+- The first swipe that would land the most leaves drops a nest.
 
 **Only tested**
-- That a whole swipe leaves each part in the right square, against a separate, plain model.
-- The picture, the printed counts and messages, the shapes of thickets, hints and undo.
+- That the goal is 90% of the best harvest that the search finds, and that a number always gives the
+  same thicket.
+- The picture, what `aim` marks, the printed counts and messages, and the shapes of thickets.
+- Color, NO_COLOR and the exit codes.
+
+Whole games are also compared with a separate, plain model, which checks the rules themselves.
