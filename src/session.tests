@@ -101,6 +101,24 @@ test "aiming shows the tracks, and costs no swipe" {
   expect session == Session(1)
 }
 
+// The first swipe leaves a leaf lying loose, by cutting either the leaf or the wood that it grew
+// on. The second crosses nothing but such leaves.
+fn swipes_at_a_loose_leaf() -> (Text, Text) { each(("c4 n", "c4 n"), ("d4 n", "c7 n")) }
+
+test "an aim doesn't mark a leaf that's already loose" {
+  (first, second) = swipes_at_a_loose_leaf()
+  var session = Session(1)
+  _ = session.say(first)
+  expect not session.say("aim {second}").contains("[")
+}
+
+test "a swipe that only crosses loose leaves says that it cut nothing" {
+  (first, second) = swipes_at_a_loose_leaf()
+  var session = Session(1)
+  _ = session.say(first)
+  expect session.say(second).lines().first() == "Swish! Your claws cut nothing."
+}
+
 fn Session.follow_hints(edit self) {
   while @say("hint").strip_prefix("Try ") is some(advice) { _ = @say(advice.trim_suffix(".")) }
 }
