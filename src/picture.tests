@@ -82,7 +82,7 @@ fn expect_true_picture(thicket: Thicket) {
   }
 }
 
-// The brackets are around just the squares that the claws go on to cut.
+// The brackets are around just those squares where a claw goes on to shred wood or break a joint.
 fn expect_true_aim(thicket: Thicket, swipe: Swipe) {
   picture = draw(thicket, swipe)
   var cut = thicket
@@ -90,8 +90,8 @@ fn expect_true_aim(thicket: Thicket, swipe: Swipe) {
   for id, part in thicket.parts {
     :aloft(square) = part.place else continue
     is_marked = cell(picture, thicket.height, square.column, square.row)[0] == '['
-    was_loose = part.kind is :leaf | :nest and part.stem is none
-    if not was_loose { expect is_marked == (cut.parts[id] != part) }
+    is_harmed = cut.parts[id].place == :shredded or cut.joint(cut.parts[id]) != thicket.joint(part)
+    expect is_marked == (swipe.crosses(square) and is_harmed)
   }
 }
 

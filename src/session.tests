@@ -1,4 +1,7 @@
+import random
+import ./growth { grow }
 import ./solver
+import ./squares { Square }
 
 fn Session.say(edit self, line: Str) -> Text { @answer(line) else panic("the player quit") }
 
@@ -117,6 +120,31 @@ test "a swipe that only crosses loose leaves says that it cut nothing" {
   var session = Session(1)
   _ = session.say(first)
   expect session.say(second).lines().first() == "Swish! Your claws cut nothing."
+}
+
+// Counts all that a claw could take away: the squares of wood, and the joints.
+fn count_uncut(game: Game) -> Int {
+  thicket = game.thicket
+  thicket.aloft(:wood) + thicket.parts.count(part => thicket.joint(part) is not none)
+}
+
+test "a swipe says that it cut nothing just when that's so" (
+  seed: Int,
+  direction: claws.Direction,
+) {
+  var rng = random.new(seed)
+  start = Game(grow(:small, edit rng), 1000, 2)
+  first = rng.choice(solver.cutting_swipes(start.thicket)) else return
+  before = start.after(first)
+  if before.outcome() != :playing { return }
+
+  for row in 1..=start.thicket.height {
+    for column in 1..=start.thicket.width {
+      after = before.after(Swipe { start: Square { column, row }, direction })
+      expect describe_swipe(before, after).contains("cut nothing")
+        == (count_uncut(after) == count_uncut(before))
+    }
+  }
 }
 
 fn Session.follow_hints(edit self) {
