@@ -20,6 +20,7 @@
 - A claw shreds the wood in each square that it crosses, including both branches of a crossing.
 - The outer claws start two squares to each side in a straight swipe, and one diagonal step to each side in a slanting one.
 - A swipe has to start inside the thicket, but its claws may run off the edge. One that cuts nothing still counts.
+- A claw passes over a leaf or a nest that's already loose. That isn't a cut, and `aim` doesn't mark it.
 - A loose piece falls straight down without turning. Anything that's held up can support it, even one leaf or a nest.
 - A piece breaks up as it reaches the ground, so each leaf counts when it lands, and the rest may still lodge. What has landed supports nothing and can't be cut.
 - The game ends as soon as the goal is met, a nest lands or the swipes run out. A swipe that meets the goal and drops a nest loses.

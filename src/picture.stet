@@ -8,6 +8,7 @@ import ./squares { Square, column_letter }
 data Shape {
   kind: Kind,
   is_rooted: Bool,
+  would_be_cut: Bool,
   left: Bool = false,
   right: Bool = false,
   up: Bool = false,
@@ -20,7 +21,7 @@ const loose_wood = "·╴╶─╵╯╰┴╷╮╭┬│┤├┼".char_list()
 
 // If a swipe is being aimed, its tracks are marked.
 pub fn draw(thicket: Thicket, aim: Swipe? = none) -> Text {
-  shapes = shapes_by_square(thicket)
+  shapes = shapes_by_square(thicket, aim)
   var letters = "   "
   for column in 1..=thicket.width { letters.add(" {column_letter(column)} ") }
 
@@ -29,10 +30,9 @@ pub fn draw(thicket: Thicket, aim: Swipe? = none) -> Text {
     var line = "{row} ".pad_start(3)
     for column in 1..=thicket.width {
       square = Square { column, row }
-      is_aimed_at = aim is some(swipe) and swipe.crosses(square)
       line.add(match shapes.get(square) {
-        some(here) => draw_square(here, is_aimed_at)
-        none => if is_aimed_at { " × " } else { "   " }
+        some(here) => draw_square(here)
+        none => if aim is some(swipe) and swipe.crosses(square) { " × " } else { "   " }
       })
     }
 
@@ -55,11 +55,12 @@ fn draw_ground(thicket: Thicket) -> Text {
   ground
 }
 
-fn shapes_by_square(thicket: Thicket) -> Map<Square, List<Shape>> {
+fn shapes_by_square(thicket: Thicket, aim: Swipe?) -> Map<Square, List<Shape>> {
   rooted = thicket.rooted()
   var shapes = List.filled_by(thicket.parts.size, id => Shape {
     kind: thicket.parts[id].kind,
     is_rooted: rooted[id],
+    would_be_cut: aim is some(swipe) and thicket.would_cut(swipe, thicket.parts[id]),
   })
 
   for id, part in thicket.parts {
@@ -85,10 +86,10 @@ fn Shape.join(edit self, own: Square, neighbor: Square) {
 }
 
 // Where two branches cross, the upright one is drawn in front, so that they don't look joined.
-fn draw_square(shapes: [Shape], is_aimed_at: Bool) -> Text {
+fn draw_square(shapes: [Shape]) -> Text {
   front = shapes.max_by(shape => (shape.up or shape.down, shape.left or shape.right))
     else panic("a square is only listed with its shapes")
-  if is_aimed_at and front.kind != :trunk { return "[{front.symbol()}]" }
+  if front.would_be_cut { return "[{front.symbol()}]" }
 
   left = draw_side(shapes.first_where(shape => shape.left))
   right = draw_side(shapes.first_where(shape => shape.right))

@@ -105,7 +105,7 @@ fn Session.swipe(edit self, swipe: Swipe) -> Text {
   before = @game
   @game = before.after(swipe)
   @past.push(before)
-  "{describe_swipe(before, @game)}\n\n{@view()}"
+  "{describe_swipe(swipe, before, @game)}\n\n{@view()}"
 }
 
 fn Session.hint(self) -> Text {
@@ -143,13 +143,13 @@ fn Session.view(self) -> Text {
     """
 }
 
-fn describe_swipe(before: Game, after: Game) -> Text {
+fn describe_swipe(swipe: Swipe, before: Game, after: Game) -> Text {
   landed = after.harvest() - before.harvest()
   if landed > 0 { return "Swish! You land {leaves(landed)}." }
-  if after.thicket == before.thicket {
-    "Swish! Your claws cut nothing."
-  } else {
+  if before.thicket.parts.any(part => before.thicket.would_cut(swipe, part)) {
     "Swish! No leaves reach the ground."
+  } else {
+    "Swish! Your claws cut nothing."
   }
 }
 

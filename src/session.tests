@@ -140,8 +140,9 @@ test "a swipe says that it cut nothing just when that's so" (
 
   for row in 1..=start.thicket.height {
     for column in 1..=start.thicket.width {
-      after = before.after(Swipe { start: Square { column, row }, direction })
-      expect describe_swipe(before, after).contains("cut nothing")
+      swipe = Swipe { start: Square { column, row }, direction }
+      after = before.after(swipe)
+      expect describe_swipe(swipe, before, after).contains("cut nothing")
         == (count_uncut(after) == count_uncut(before))
     }
   }

@@ -89,6 +89,15 @@ pub fn Thicket.rooted(self) -> List<Bool> {
   rooted
 }
 
+// A claw passes over a trunk, and over a leaf or a nest that's already loose.
+pub fn Thicket.would_cut(self, swipe: Swipe, part: Part) -> Bool {
+  part.square() is some(square) and swipe.crosses(square) and match part.kind {
+    :trunk => false
+    :wood => true
+    :leaf | :nest => @joint(part) is not none
+  }
+}
+
 // Shreds the wood that the claws cross, and cuts leaves and nests from their stems. Trunks are too
 // thick to cut. Nothing falls yet.
 pub fn Thicket.cut(edit self, swipe: Swipe) {
