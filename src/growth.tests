@@ -7,6 +7,16 @@ test "all of a new thicket is joined to a trunk" (scale: Scale, seed: Int) {
   expect grown(scale, seed).rooted().all(is_rooted => is_rooted)
 }
 
+// The claims count any square of trunk as held up, so they'd allow one that hung in midair.
+test "each trunk stands on the ground" (scale: Scale, seed: Int) {
+  parts = grown(scale, seed).parts
+  trunks = parts.filter(part => part.kind == :trunk).filter_map(part => part.square())
+  expect trunks.count(square => square.row == 1) == scale.trunks
+  for square in trunks {
+    if square.row > 1 { expect trunks.has(Square { ..square, row: square.row - 1 }) }
+  }
+}
+
 test "each part is next to its stem, and each nest on top of it" (scale: Scale, seed: Int) {
   thicket = grown(scale, seed)
   for part in thicket.parts {
