@@ -46,8 +46,9 @@ counts as held up.
   part then ends up just where the rules put it. The claws' reach and the compass directions are
   taken as given, and are only tested.
 - A piece falls only when it has no remaining connection or support. It falls straight down, keeps
-  its shape until it meets the ground, and never passes into or through anything below it.
-- Nothing hangs in midair, at the start or after any line. Settling always comes to an end.
+  its shape until it breaks up on the ground, and never passes into or through anything below it.
+- Nothing hangs in midair, at the start or after any line. Settling always comes to an end. That
+  trunks stand on the ground, and that each part grows next to its stem, is only tested.
 - Leaves aloft and leaves on the ground always add up to the starting number. At the start, they're
   all aloft.
 - A game is won exactly when enough leaves have landed and every nest is aloft. Otherwise it's lost
