@@ -1,12 +1,7 @@
 # Notes
 
 ## Open questions about the spec
-- **Can a trunk be cut?** The claws "cut whatever they cross", but things fall when they're "no longer joined to a trunk". Here a trunk is too thick to cut, and the claws pass over it.
-- **Is a nest dropped if it falls and lodges?** Here it isn't, since it's still aloft. Only a nest on the ground loses the game.
-- **What does a claw do to a leaf or a nest?** Leaves can't be destroyed, so it cuts either one from its branch, and leaves it whole.
-- **Is the ground a support?** Here it isn't. A piece breaks up as it touches the ground, so after `j3 n` in thicket 1, the tall piece in column f lands all of its leaves. If it were, such a piece would stand, and keep its upper leaves and nests aloft.
-- **Must a hint find every way to win?** Here it needn't. After `m4 ne` in thicket 4, it sees none and suggests undo, though `a8 se` and `n3 n` win. Trying everything would take hundreds of times longer for each swipe that's left.
-- **Should `aim` work once the game is over?** Here it does, though the swipe that it shows would be refused. It could say that the game is over, as `hint` does.
+None.
 
 ## Rules that must always hold
 1. A piece falls only when it has no remaining connection or support.
@@ -18,19 +13,31 @@
 7. A line that isn't a swipe never costs me one. A mistyped line, `aim`, `hint`, `look` and `help` change nothing.
 8. A falling piece never moves sideways, or passes through anything.
 9. A hint never leads me to a position that can't be won.
+10. No run of greedy swipes wins a tangle, however ties are broken.
+11. Every tangle can be won within its swipe limit without dropping a nest, and following the hints from the start wins it.
+12. What I'm told has lodged or fallen is exactly what did.
 
 ## Other rules
-- A claw shreds the wood in each square that it crosses, including both branches of a crossing.
+- A claw shreds the wood in each square that it crosses, including both branches of a crossing. It cuts a leaf or a nest loose, and leaves it whole. It passes over a trunk.
 - The outer claws start two squares to each side in a straight swipe, and one diagonal step to each side in a slanting one.
 - A swipe has to start inside the thicket, but its claws may run off the edge. One that cuts nothing still counts.
 - A claw passes over a leaf or a nest that's already loose. That isn't a cut, and `aim` doesn't mark it.
 - A loose piece falls straight down without turning. Anything that's held up can support it, even one leaf or a nest.
-- A piece breaks up as it reaches the ground, so each leaf counts when it lands, and the rest may still lodge. What has landed supports nothing and can't be cut.
+- The ground isn't a support. A piece breaks up as it reaches it, so each leaf counts when it lands, and the rest may still lodge. What has landed supports nothing and can't be cut.
 - A loose chip of wood at a crossing is hidden behind the other branch, until it falls clear.
-- The game ends as soon as the goal is met, a nest lands or the swipes run out. A swipe that meets the goal and drops a nest loses.
+- The game ends as soon as the goal is met, a nest lands or the swipes run out. A swipe that meets the goal and drops a nest loses. A nest that lodges isn't dropped.
+- `aim` still works once the game is over.
+- Directly under the "Swish!" line comes the number of leaves that moved and are still aloft, if any. Then each nest that moved gets a line, ordered by where it was: left to right, then lowest first. What's cut loose without moving isn't reported.
 - Thickets 1 and 2 have 1 nest and 2 swipes, 3 to 5 have 2 nests and 3 swipes, and the rest have 4 of each. A number always gives the same thicket.
-- The goal is 90% of the best harvest that the search finds, rounded down. The first swipe that would land the most leaves always drops a nest.
+- Tangles are a second numbered series. Tangle N has the size, nests and swipes of thicket N, but other branches. Every rule of thickets and hints holds for tangles, except the one for the goal.
+- A swipe is greedy if it drops no nest, and no other swipe from that position lands more leaves without dropping one. Swipes that tie are all greedy, even at no leaves.
+- A thicket's goal is 90% of the best harvest that the search finds, rounded down. A tangle's is one leaf more than the most that any run of greedy swipes lands within the limit.
+- When a tangle's swipes run out, and all those not taken back were greedy, "You took the most you could each time…" comes just above "You're out of swipes…", wherever that's shown.
+- Each of tangles 1 to 50 appears within ten seconds.
+- The first swipe that would land the most leaves always drops a nest.
 - A player who follows the hints from the start always wins. After any other swipe a hint has to search, and can miss a way to win.
+- `tangle N` and `thicket N` begin that one afresh at any time, and leave nothing to undo. N is read as on the command line, from 1 to 9223372036854775807, so `+2` and `02` are 2. Anything else after either word gets "Give a number from 1 up, such as tangle 3.", and changes nothing.
+- `next` and `restart` stay in the series being played. After the last number, `next` says "This is the last thicket." or "This is the last tangle."
 - `next` works whether or not the thicket is won. Nothing is saved between runs.
 - Capitals and extra spaces don't matter, and a blank line shows the thicket again.
 - Output is colored only in a terminal, and not if NO_COLOR is set, even to nothing.
