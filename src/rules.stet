@@ -4,7 +4,7 @@ import ./claws { Swipe }
 import ./game { Game }
 import ./squares { Square }
 import ./support { is_held }
-import ./thicket { Part, Thicket }
+import ./thicket { Kind, Part, Thicket }
 
 pub spec fn leaves_landed(parts: [Part]) -> Int {
   parts.count(part => part.kind == :leaf and part.place is :ground(_))
@@ -91,6 +91,11 @@ pub spec fn falls_straight(before: [Part], after: [Part]) -> Bool {
       else => after[id].place == part.place
     }
   }
+}
+
+// The part is of this kind, and has left the square that it was in.
+pub spec fn has_fallen(kind: Kind, before: Part, after: Part) -> Bool {
+  before.kind == kind and before.place is :aloft(_) and after.place != before.place
 }
 
 pub spec fn is_above(upper: Part, lower: Part) -> Bool {

@@ -1,10 +1,12 @@
 // One sitting at the game. It turns each line that the player types into the text of a reply.
 import ./claws { Swipe, reach }
 import ./commands { Command }
+import ./falls { leaves_lodged, nest_falls }
 import ./game { Game }
 import ./picture { draw }
 import ./puzzle { Number, Puzzle }
 import ./rules { leads_to }
+import ./thicket { Thicket }
 
 const help = """
   You're a hungry therizinosaurus. Land enough leaves, but don't drop a nest.
@@ -105,7 +107,8 @@ fn Session.swipe(edit self, swipe: Swipe) -> Text {
   before = @game
   @game = before.after(swipe)
   @past.push(before)
-  "{describe_swipe(swipe, before, @game)}\n\n{@view()}"
+  falls = describe_falls(before.thicket, @game.thicket)
+  "{describe_swipe(swipe, before, @game)}\n{falls}\n{@view()}"
 }
 
 fn Session.hint(self) -> Text {
@@ -151,6 +154,24 @@ fn describe_swipe(swipe: Swipe, before: Game, after: Game) -> Text {
   } else {
     "Swish! Your claws cut nothing."
   }
+}
+
+// Returns whole lines, or nothing if no leaf has lodged and no nest has moved.
+fn describe_falls(before: Thicket, after: Thicket) -> Text {
+  var lines = ""
+  lodged = leaves_lodged(before, after)
+  if lodged > 0 {
+    lines.add("{lodged.with_noun("leaf falls and lodges", "leaves fall and lodge")}.\n")
+  }
+
+  for fall in nest_falls(before, after) {
+    lines.add(match fall.to {
+      some(square) => "The nest at {fall.from} lodges at {square}.\n"
+      none => "The nest at {fall.from} hits the ground.\n"
+    })
+  }
+
+  lines
 }
 
 fn verdict(game: Game) -> Text {

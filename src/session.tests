@@ -1,5 +1,5 @@
 import random
-import ./growth { grow }
+import ./growth { Scale, grow }
 import ./solver
 import ./squares { Square }
 
@@ -15,6 +15,7 @@ test "prints the thicket and the score after a swipe" {
   var session = Session(1)
   expect session.say("c4 n") == """
     Swish! You land 3 leaves.
+    2 leaves fall and lodge.
 
     Thicket 1
         a  b  c  d  e  f  g  h  i  j  k  l  m
@@ -54,6 +55,73 @@ test "a second swipe reports its own leaves, and the score has them all" {
     "Leaves: 2 aloft, 15 on the ground. Nests aloft: 1.",
     "Lunch is served, and every nest is safe. You win! Type next for more.",
   ]
+}
+
+test "says what has lodged, between the swish and the picture" {
+  var session = Session(4)
+  expect session.say("m4 ne")
+    .starts_with("Swish! No leaves reach the ground.\n7 leaves fall and lodge.\n\nThicket 4\n")
+  expect session.say("a8 se") == """
+    Swish! You land 7 leaves.
+    11 leaves fall and lodge.
+    The nest at f7 lodges at f3.
+    The nest at h7 lodges at h3.
+
+    {session.say("look")}
+    """
+}
+
+test "says which nest has hit the ground" {
+  var session = Session(4)
+  expect session.say("c4 e").lines().first_items(5) == [
+    "Swish! You land 3 leaves.",
+    "1 leaf falls and lodges.",
+    "The nest at f7 lodges at f6.",
+    "The nest at h7 hits the ground.",
+    "",
+  ]
+  expect session.game.outcome() == :nest_dropped
+}
+
+test "says nothing of what's cut loose without moving" {
+  var session = Session(1)
+  expect session.say("i8 n").starts_with("Swish! No leaves reach the ground.\n\nThicket 1\n")
+}
+
+// Goes through the squares in the order of the report, so that it needs no sort.
+fn falls_by_square(before: Thicket, after: Thicket) -> List<Text> {
+  var lines = List<Text>(), lodged = 0
+  for column in 1..=before.width {
+    for row in 1..=before.height {
+      square = Square { column, row }
+      for id, part in before.parts {
+        if part.place != :aloft(square) or after.parts[id].place == part.place { continue }
+        match (part.kind, after.parts[id].place) {
+          (:leaf, :aloft(_)) => lodged += 1
+          (:nest, :aloft(now)) => lines.push("The nest at {square} lodges at {now}.")
+          (:nest, :ground(_)) => lines.push("The nest at {square} hits the ground.")
+          else => {}
+        }
+      }
+    }
+  }
+
+  if lodged == 1 { lines.insert(0, "1 leaf falls and lodges.") }
+  if lodged > 1 { lines.insert(0, "{lodged} leaves fall and lodge.") }
+  lines
+}
+
+test "what's said to have lodged or fallen is just what did" (scale: Scale, seed: Int) {
+  var rng = random.new(seed)
+  var thicket = grow(scale, edit rng)
+  for _ in 0..8 {
+    before = copy thicket
+    start = Square { column: rng.between(1, scale.width), row: rng.between(1, scale.height) }
+    thicket.cut(Swipe { start, direction: claws.Direction.all[rng.below(8)] })
+    thicket.settle()
+    expect describe_falls(before, thicket).lines().map(line => "{line}")
+      == falls_by_square(before, thicket)
+  }
 }
 
 test "once a nest has dropped, no more swipes are made" {
