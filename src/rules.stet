@@ -187,3 +187,40 @@ pub spec fn is_greed_punished(thicket: Thicket) -> Bool {
     }
   }
 }
+
+// The swipe drops no nest, and no other swipe from here lands more leaves without dropping one. The
+// thicket only gives the size.
+pub spec fn is_greedy(thicket: Thicket, parts: [Part], swipe: Swipe) -> Bool {
+  end = after_swipe(parts, swipe)
+  starts_inside(swipe, thicket)
+    and is_every_nest_aloft(end)
+    and no_safe_swipe_beats(thicket, parts, leaves_landed(end))
+}
+
+pub spec fn no_safe_swipe_beats(thicket: Thicket, parts: [Part], harvest: Int) -> Bool {
+  every other: Swipe {
+    end = after_swipe(parts, other)
+    if starts_inside(other, thicket) and is_every_nest_aloft(end) { leaves_landed(end) <= harvest }
+  }
+}
+
+// Each of these swipes is greedy when its turn comes.
+pub spec fn is_greedy_run(thicket: Thicket, swipes: [Swipe]) -> Bool {
+  last = swipes.last() else return true
+  earlier = swipes[..swipes.size - 1]
+  is_greedy_run(thicket, earlier) and is_greedy(thicket, after_swipes(thicket.parts, earlier), last)
+}
+
+// Some run of greedy swipes within the limit lands this many leaves, and none lands more.
+pub spec fn is_best_greedy_harvest(thicket: Thicket, swipe_limit: Int, harvest: Int) -> Bool {
+  (any run: [Swipe] {
+    run.size <= swipe_limit
+      and is_greedy_run(thicket, run)
+      and leaves_landed(after_swipes(thicket.parts, run)) == harvest
+  })
+    and every run: [Swipe] {
+      if run.size <= swipe_limit and is_greedy_run(thicket, run) {
+        leaves_landed(after_swipes(thicket.parts, run)) <= harvest
+      }
+    }
+}

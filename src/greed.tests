@@ -1,0 +1,64 @@
+import random
+import ./claws { Direction }
+import ./growth { grow }
+import ./sketch { sketch }
+import ./squares { Square }
+
+// Tries every square and direction, so that it doesn't rely on the solver's list of swipes.
+pub fn all_greedy_swipes(thicket: Thicket) -> List<Swipe> {
+  var safe = List<(Swipe, Int)>()
+  for row in 1..=thicket.height {
+    for column in 1..=thicket.width {
+      for direction in Direction.all {
+        swipe = Swipe { start: Square { column, row }, direction }
+        end = played(thicket, [swipe])
+        if end.on_ground(:nest) == 0 { safe.push((swipe, end.on_ground(:leaf))) }
+      }
+    }
+  }
+
+  most = safe.map(((_, leaves)) => leaves).max()
+  safe.filter(((_, leaves)) => leaves == most).map(((swipe, _)) => swipe)
+}
+
+fn played(take thicket: Thicket, swipes: [Swipe]) -> Thicket {
+  for swipe in swipes {
+    thicket.cut(swipe)
+    thicket.settle()
+  }
+
+  thicket
+}
+
+// Returns the harvest of each position that so many greedy swipes can lead to.
+pub fn greedy_harvests(start: Thicket, swipe_count: Size) -> List<Int> {
+  var positions: List<Thicket> = [start]
+  for _ in 0..swipe_count {
+    var next = List<Thicket>()
+    for position in positions {
+      for swipe in all_greedy_swipes(position) { next.push_unique(played(position, [swipe])) }
+    }
+
+    positions = next
+  }
+
+  positions.map(position => position.on_ground(:leaf))
+}
+
+test "the best greedy harvest is what trying every swipe finds" (seed: Int) {
+  var rng = random.new(seed)
+  thicket = grow(:small, edit rng)
+  best = best_greedy_harvest(thicket, 2) else return
+  expect best == greedy_harvests(thicket, 2).max()
+}
+
+test "a greedy swipe gives up a leaf to spare a nest" {
+  thicket = sketch(7, 4, ["a3 trunk", "a3 rrrrrr*", "b3 d*", "c3 u@", "f3 u*"])
+  expect best_greedy_harvest(thicket, 1) == 2
+}
+
+test "there's no answer once every safe swipe ties at no leaves" {
+  thicket = sketch(3, 3, ["a3 trunk", "a3 r*"])
+  expect best_greedy_harvest(thicket, 1) == 1
+  expect best_greedy_harvest(thicket, 2) is none
+}
