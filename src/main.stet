@@ -1,12 +1,13 @@
 import cli
 import io
 import ./picture
-import ./puzzle { Number }
+import ./puzzle { Number, Series }
 import ./session { Session }
 
 // Three Claws at Once: cut down the leaves, and leave the nests aloft.
 data Options {
-  thicket: Number = 1,  // the number of the thicket to begin with
+  thicket: Number = 1,  // the number of the thicket or tangle to begin with
+  tangle: Bool,         // begin with a tangle, which can't be won without a plan
 }
 
 Options is cli.Cli { thicket as "THICKET" }
@@ -16,8 +17,8 @@ fn show(text: Str) {
   Console.print(if has_color { "{picture.colored(text)}\n" } else { "{text}\n" })
 }
 
-fn play(number: Number) {
-  var session = Session(number), input = io.stdin()
+fn play(number: Number, series: Series) {
+  var session = Session(number, series), input = io.stdin()
   show(session.welcome())
   while input.read_line() is some(line) {
     reply = session.answer(line) else return
@@ -27,7 +28,8 @@ fn play(number: Number) {
 
 fn main() -> u8 {
   options = cli.read<Options>("claws") catch e { return cli.report(e) }
-  play(options.thicket) catch e { return io.report(2, "claws: {e}") }
+  series: Series = if options.tangle { :tangle } else { :thicket }
+  play(options.thicket, series) catch e { return io.report(2, "claws: {e}") }
 
   0
 }

@@ -12,6 +12,17 @@ test "plays a game from its input, and stops at the end of it" with scenarios {
   })
 }
 
+test "--tangle starts with tangle 1, or with the one whose number is given" with scenarios {
+  with_tool(() => {
+    first = run_command("--tangle", input: "next\n").stdout
+    expect first.contains("\nTangle 1\n    a  b  c  d  e  f  g  h  i  j  k  l  m\n 8 ")
+    expect first.contains("Nests aloft: 1.") and first.contains(" in 2 swipes.")
+
+    (_, some(second)) = first.cut_text("\nTangle 2\n") else panic("next didn't show tangle 2")
+    expect run_command(each("--tangle 2", "2 --tangle")).stdout.ends_with("\nTangle 2\n{second}")
+  })
+}
+
 test "answers each line as it arrives, until the player quits" with scenarios {
   with_tool(() => {
     game = start_command("", has_terminal: true)
@@ -24,7 +35,7 @@ test "answers each line as it arrives, until the player quits" with scenarios {
 
 test "refuses a thicket that doesn't exist" with scenarios {
   with_tool(() => {
-    run = run_command(each("0", "-1", "oak", "1 2"))
+    run = run_command(each("0", "-1", "oak", "1 2", "--tangle 0"))
     expect run.exit_code == 2 and run.stdout == ""
   })
 }

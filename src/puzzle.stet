@@ -2,16 +2,25 @@
 import random
 import ./claws { Swipe }
 import ./game { Game }
+import ./greed { best_greedy_harvest }
 import ./growth { Scale, grow }
 import ./rules { after_swipe, after_swipes, can_make, is_solution, leads_to, leaves_landed }
 import ./solver { cutting_swipes, play_best }
 
 pub type Number = Int where it >= 1
 
-// The goal is a little below the best harvest that was found, to leave more than one way to win.
+// Greedy swipes can win an ordinary thicket, but never a tangle.
+pub table Series | title: Str {
+  thicket        | "Thicket"
+  tangle         | "Tangle"
+}
+
+// An ordinary thicket's goal is a little below the best harvest that was found, to leave more than
+// one way to win.
 const goal_percent = 90
 
 pub type Puzzle {
+  pub readonly series: Series,
   pub readonly number: Number,
   pub readonly start: Game,
   pub readonly solution: List<Swipe>,
@@ -27,6 +36,16 @@ pub type Puzzle {
   claim @solution.size == @start.swipe_limit
   // The first swipe that would land the most leaves drops a nest.
   claim rules.is_greed_punished(@start.thicket)
+  // A tangle's goal is one leaf more than the most that any run of greedy swipes lands.
+  claim if @series == :tangle {
+    rules.is_best_greedy_harvest(@start.thicket, @start.swipe_limit, @start.goal - 1)
+  }
+
+// No run of greedy swipes wins a tangle, however ties are broken.
+pub proof fn greed_never_wins(tangle: Puzzle, swipes: [Swipe]) {
+  require tangle.series == :tangle and rules.is_greedy_run(tangle.start.thicket, swipes)
+  claim not is_solution(tangle.start, swipes)
+}
 
 table scale_of(number: Number) -> Scale {
   1..=2 => :small
@@ -40,25 +59,33 @@ table swipe_limit_of(scale: Scale) -> Size {
   :large  => 4
 }
 
-// The same number always gives the same puzzle.
-pub fn Puzzle.new(number: Number) -> Puzzle {
-  claim result.number == number
+// In each series, the same number always gives the same puzzle.
+pub fn Puzzle.new(number: Number, series: Series = :thicket) -> Puzzle {
+  claim result.number == number and result.series == series
 
   scale = scale_of(number)
-  var rng = random.new(number)
+  var rng = random.new(match series {
+    :thicket => number
+    :tangle => -number
+  })
+
   loop {
     thicket = grow(scale, edit rng)
     proof rules.uncut_is_at_rest(thicket.parts)
     unreachable = Game(thicket, thicket.leaves_grown + 1, swipe_limit_of(scale))
     if thicket.aloft(:nest) != scale.nests or not punishes_greed(unreachable) { continue }
 
-    goal = play_best(unreachable).harvest() * goal_percent / 100
+    goal = match series {
+      :thicket => play_best(unreachable).harvest() * goal_percent / 100
+      :tangle => (best_greedy_harvest(thicket, swipe_limit_of(scale)) else continue) + 1
+    }
+
     start = Game(thicket, goal, swipe_limit_of(scale))
     solution = play_best(start).swipes
 
     // A thicket that the search wins with a swipe to spare is too easy.
     if solution.size == start.swipe_limit and wins(start, solution) {
-      return Puzzle { number, start, solution }
+      return Puzzle { series, number, start, solution }
     }
   }
 }

@@ -1,4 +1,5 @@
 import ./claws { Direction }
+import ./greed { greedy_harvests }
 import ./sketch { at, sketch }
 import ./squares { Square }
 
@@ -40,8 +41,13 @@ fn expect_hard(puzzle: Puzzle, nests: Size, swipes: Size) {
   expect puzzle.solution.size == swipes
   expect_greed_drops_a_nest(start)
 
-  best = play_best(Game(start.thicket, 1000, swipes)).harvest()
-  expect 10 * start.goal <= 9 * best < 10 * (start.goal + 1)
+  match puzzle.series {
+    :thicket => {
+      best = play_best(Game(start.thicket, 1000, swipes)).harvest()
+      expect 10 * start.goal <= 9 * best < 10 * (start.goal + 1)
+    }
+    :tangle => expect greedy_harvests(start.thicket, swipes).max() == start.goal - 1
+  }
 }
 
 // Thickets are slow to make, so this one test checks all the rules about each.
@@ -61,6 +67,26 @@ test "each thicket can be harvested within its limit, and is as hard as its numb
   puzzle = Puzzle(number)
   expect_fair(puzzle)
   expect_hard(puzzle, nests, swipes)
+}
+
+test "each tangle is like the thicket of its number, but greedy swipes end a leaf short at best" {
+  set_time_limit(120s)
+  (number, width, height, nests, swipes) = each(
+    (1, 13, 8, 1, 2),
+    (2, 13, 8, 1, 2),
+    (3, 17, 10, 2, 3),
+    (5, 17, 10, 2, 3),
+    (6, 23, 12, 4, 4),
+  )
+  tangle = Puzzle(number, :tangle)
+  expect tangle.start.thicket.width == width and tangle.start.thicket.height == height
+  expect_fair(tangle)
+  expect_hard(tangle, nests, swipes)
+}
+
+test "a number always gives the same tangle, which isn't its thicket" {
+  expect Puzzle(1, :tangle) == Puzzle(1, :tangle)
+  expect Puzzle(1, :tangle).start.thicket != each(Puzzle(2, :tangle), Puzzle(1)).start.thicket
 }
 
 test "a number always gives the same thicket, and the next number another" {

@@ -4,7 +4,7 @@ import ./commands { Command }
 import ./falls { leaves_lodged, nest_falls }
 import ./game { Game }
 import ./picture { draw }
-import ./puzzle { Number, Puzzle }
+import ./puzzle { Number, Puzzle, Series }
 import ./rules { leads_to }
 import ./thicket { Thicket }
 
@@ -53,15 +53,21 @@ spec fn is_carried_out(command: Command, before: Session, after: Session) -> Boo
     :undo if made.size > 0 => is_same_puzzle and after.game.swipes == made[..made.size - 1]
     :restart => is_same_puzzle and after.game.swipes.size == 0
     :next if before.puzzle.number < Int.max_value() =>
-      after.puzzle.number == before.puzzle.number + 1 and after.game.swipes.size == 0
+      has_begun(after, before.puzzle.series, before.puzzle.number + 1)
     :swipe(_) | :undo | :next | :aim(_) | :hint | :look | :help | :quit => identical(after, before)
   }
 }
 
-pub fn Session.new(number: Number) -> Session {
-  claim result.puzzle.number == number and result.game == result.puzzle.start
+spec fn has_begun(session: Session, series: Series, number: Int) -> Bool {
+  session.puzzle.series == series
+    and session.puzzle.number == number
+    and session.game.swipes.size == 0
+}
 
-  puzzle = Puzzle(number)
+pub fn Session.new(number: Number, series: Series = :thicket) -> Session {
+  claim has_begun(result, series, number) and result.game == result.puzzle.start
+
+  puzzle = Puzzle(number, series)
   Session { game: puzzle.start, puzzle }
 }
 
@@ -130,8 +136,8 @@ fn Session.restart(edit self) -> Text {
 }
 
 fn Session.next(edit self) -> Text {
-  number = @puzzle.number.checked_add(1) else return "This is the last thicket."
-  self = Session(number)
+  number = @puzzle.number.checked_add(1) else return "This is the last {@puzzle.series.name}."
+  self = Session(number, @puzzle.series)
   @view()
 }
 
@@ -139,7 +145,7 @@ fn Session.view(self) -> Text {
   thicket = @game.thicket
   (aloft, nests) = (thicket.aloft(:leaf), thicket.aloft(:nest))
   """
-    Thicket {@puzzle.number}
+    {@puzzle.series.title} {@puzzle.number}
     {draw(thicket)}
     Leaves: {aloft} aloft, {@game.harvest()} on the ground. Nests aloft: {nests}.
     {verdict(@game)}

@@ -161,6 +161,13 @@ test "restart begins the same thicket again, and next begins the next" {
   expect session.say("next").starts_with("Thicket 2\n") and session == Session(2)
 }
 
+test "restart and next stay among the tangles" {
+  var session = Session(1, :tangle)
+  _ = session.say("c4 n")
+  expect session.say("restart").starts_with("Tangle 1\n") and session == Session(1, :tangle)
+  expect session.say("next").starts_with("Tangle 2\n") and session == Session(2, :tangle)
+}
+
 test "nothing comes after the last thicket" {
   var session = Session(Int.max_value())
   expect session.say("next") == "This is the last thicket."
@@ -222,7 +229,7 @@ fn Session.follow_hints(edit self) {
 
 test "following the hints wins" {
   set_time_limit(120s)
-  var session = Session(each(1, 3, 6))
+  var session = Session(each(1, 3, 6), each(Series.all))
   session.follow_hints()
   expect session.say("hint").contains("You win!")
 }

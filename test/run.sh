@@ -20,14 +20,17 @@ expect_text "standard input"
 expect_text "Type a square and a direction"
 expect_text "in 4 swipes"
 
-# Following the hints wins a thicket of each size.
-for thicket in 2 5 8; do
+printf 'next\n' | "$PROGRAM" --tangle 9223372036854775807 > out
+expect_text "This is the last tangle."
+
+# Following the hints wins a thicket and a tangle of each size.
+for args in 2 5 8 "--tangle 1" "--tangle 4" "--tangle 6"; do
   : > moves
   for _ in 1 2 3 4; do
-    { cat moves; echo hint; } | "$PROGRAM" "$thicket" > out
+    { cat moves; echo hint; } | "$PROGRAM" $args > out
     sed -n 's/^Try \(.*\)\.$/\1/p' out >> moves
   done
 
-  "$PROGRAM" "$thicket" < moves > out
+  "$PROGRAM" $args < moves > out
   expect_text "You win!"
 done
