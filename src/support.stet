@@ -52,36 +52,91 @@ pub fn find_held(thicket: Thicket) -> List<Bool> {
     has_floor: [[false; max_height + 2]; max_width + 1],
   }
 
+  // A stem comes before what grew from it, so one pass finds all that's joined to a trunk. Only the
+  // few parts that are left have to be looked at again and again.
+  var loose = List<Size>()
+  loose.reserve(parts.size)
+  for id, part in parts {
+    invariant is_sound(parts, search) and are_stems_held(parts, search)
+    invariant every later in id..parts.size { not search.held[later] }
+    invariant is_rest_listed(parts[..id], search, loose)
+
+    if part.place is not :aloft(_) { continue }
+    is_rooted = if part.stem is some(stem) { search.held[stem] } else { part.kind == :trunk }
+    if is_rooted {
+      proof passes_on(parts, part.stem else id, id)
+      search.hold(parts, id)
+    } else {
+      loose.push(id)
+    }
+  }
+
   loop {
-    invariant is_sound(parts, search)
+    invariant is_sound(parts, search) and are_stems_held(parts, search)
+    invariant is_rest_listed(parts, search, loose)
     decreases search.held.count(is_found => not is_found)
 
     spec before = search
     var has_found_more = false
-    for id, part in parts {
+    for index, id in loose {
+      invariant is_sound(parts, search) and are_stems_held(parts, search)
+      invariant is_rest_listed(parts, search, loose)
       invariant if has_found_more {
         search.held.count(is_found => not is_found) < before.held.count(is_found => not is_found)
       } else {
-        search == before and every done in 0..id { has_no_news(parts, search, done) }
+        search == before and every done in loose[..index] { has_no_news(parts, search, done) }
       }
 
+      if search.held[id] { continue }
+
+      part = parts[id]
       :aloft(square) = part.place else continue
-      if search.held[id] {
-        if part.stem is some(stem) and not search.held[stem] and parts[stem].place is :aloft(_) {
-          proof passes_on(parts, id, stem)
-          search.hold(parts, stem)
-          has_found_more = true
-        }
-      } else if part.kind == :trunk
+      if part.kind == :trunk
           or search.has_floor[square.column][square.row]
           or (part.stem is some(stem) and search.held[stem]) {
         proof passes_on(parts, part.stem else id, id)
-        search.hold(parts, id)
+        search.hold_with_stems(parts, id)
         has_found_more = true
       }
     }
 
     if not has_found_more { return search.held }
+  }
+}
+
+// A piece that rests on its tip is held all the way back to where it was cut.
+fn Search.hold_with_stems(edit self, parts: [Part], id: Size) {
+  proved require is_sound(parts, self)
+    and is_held(parts, id)
+    and parts[id].place is :aloft(_)
+    and not @held[id]
+    and are_stems_held(parts, self)
+  proved require every child, part in parts {
+    if part.stem is some(stem) { stem < child }
+  }
+
+  claim is_sound(parts, self) and are_stems_held(parts, self)
+  claim every other in 0..parts.size {
+    if (old @held)[other] { @held[other] }
+  }
+
+  claim @held.count(is_found => not is_found) < (old @held).count(is_found => not is_found)
+
+  var last = id
+  @hold(parts, last)
+  while parts[last].stem is some(stem) and parts[stem].place is :aloft(_) and not @held[stem] {
+    invariant is_sound(parts, self) and last < parts.size and @held[last]
+    invariant every other in 0..parts.size { other == last or is_stem_held(parts, self, other) }
+    invariant every other in 0..parts.size {
+      if (old @held)[other] { @held[other] }
+    }
+
+    invariant @held.count(is_found => not is_found) < (old @held).count(is_found => not is_found)
+    decreases last
+
+    proof passes_on(parts, last, stem)
+    @hold(parts, stem)
+    last = stem
   }
 }
 
@@ -111,6 +166,28 @@ spec fn is_sound(parts: [Part], search: Search) -> Bool {
       }
       else => not search.held[id]
     }
+  }
+}
+
+// If this part is known to be held, so is the stem that it's joined to.
+spec fn is_stem_held(parts: [Part], search: Search, id: Int) -> Bool {
+  part = parts.get(id) else return true
+  if search.held.get(id) == true
+      and part.stem is some(stem)
+      and stem < parts.size
+      and parts[stem].place is :aloft(_) {
+    search.held.get(stem) == true
+  }
+}
+
+spec fn are_stems_held(parts: [Part], search: Search) -> Bool {
+  every id in 0..parts.size { is_stem_held(parts, search, id) }
+}
+
+// Each part that's aloft is either known to be held, or in the list.
+spec fn is_rest_listed(parts: [Part], search: Search, loose: [Size]) -> Bool {
+  every id, part in parts {
+    if part.place is :aloft(_) { search.held.get(id) == true or loose.has(id) }
   }
 }
 
