@@ -5,8 +5,8 @@ import ./solver { cutting_swipes }
 import ./thicket { Thicket }
 
 // Ties multiply with each swipe. A thicket with more than this is quicker to replace than to
-// search.
-const max_positions = 8
+// search. Changing it changes the tangles.
+const max_positions = 6
 
 // Returns the most leaves that any run of greedy swipes lands, or none if too many of them tie.
 pub fn best_greedy_harvest(start: Thicket, swipe_limit: Size) -> Size? {

@@ -104,6 +104,15 @@ test "a number gives the thicket that it gave in earlier versions" {
   expect puzzle.solution.map(swipe => "{swipe}").join(", ") == solution
 }
 
+test "a number gives the tangle that it gave in earlier versions" {
+  set_time_limit(120s)
+  (number, goal, solution) =
+    each((1, 13, "e1 n, j3 n"), (3, 20, "g3 n, o4 n, a4 ne"), (6, 26, "o4 ne, g1 n, h7 n, d4 nw"))
+  tangle = Puzzle(number, :tangle)
+  expect tangle.start.goal == goal
+  expect tangle.solution.map(swipe => "{swipe}").join(", ") == solution
+}
+
 fn swipe(start: Str, direction: Direction) -> Swipe { Swipe { start: at(start), direction } }
 
 test "the check of a solution rejects each way of not winning" {
