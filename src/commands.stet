@@ -1,22 +1,37 @@
 // Reads the lines that the player types.
 import ./claws { Direction, Swipe }
+import ./puzzle { Number, Series }
 import ./squares { Square }
 import ./thicket { Thicket }
 
-pub type Command = swipe(Swipe) | aim(Swipe) | hint | undo | restart | next | look | help | quit
+pub type Command =
+  | swipe(Swipe)
+  | aim(Swipe)
+  | hint
+  | undo
+  | restart
+  | next
+  | begin(Series, Number)
+  | look
+  | help
+  | quit
 
 pub table Mistake | message: Str {
   unknown         | "Type a square and a direction, such as c4 ne, or type help."
   off_thicket     | "That square isn't in this thicket."
   bad_direction   | "After the square, give one direction: n, ne, e, se, s, sw, w or nw."
+  bad_number      | "Give a number from 1 up, such as tangle 3."
 }
 
 pub fn parse(line: [u8], thicket: Thicket) -> Command {
   claim if succeeds and result is :swipe(swipe) { thicket.has(swipe.start) }
 
-  text = (line.utf8() else fail Mistake.unknown).lower_ascii()
+  text = line.utf8_lossy().lower_ascii()
   words = text.words().list()
   match words {
+    ["thicket", ..] => :begin(:thicket, parse_number(words[1..]))
+    ["tangle", ..] => :begin(:tangle, parse_number(words[1..]))
+    _ if line.utf8() is none => fail Mistake.unknown
     [] | ["look"] => :look
     ["aim", ..] => :aim(parse_swipe(words[1..], thicket))
     ["hint"] => :hint
@@ -27,6 +42,12 @@ pub fn parse(line: [u8], thicket: Thicket) -> Command {
     ["quit"] => :quit
     else => :swipe(parse_swipe(words, thicket))
   }
+}
+
+fn parse_number(words: [Str]) -> Number {
+  [word] = words else fail Mistake.bad_number
+  number = word.to_int() else fail Mistake.bad_number
+  Number.of(number) else fail Mistake.bad_number
 }
 
 fn parse_swipe(words: [Str], thicket: Thicket) -> Swipe {

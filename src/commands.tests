@@ -57,3 +57,25 @@ test "of all lines of up to three words, only a square and a direction is a swip
     }
   }
 }
+
+test "a series and a number read back as they're typed" (series: Series, number: Number) {
+  expect typed("{series.name} {number}") == :begin(series, number)
+  expect typed(" {series.name.upper_ascii()} \t{number} ") == :begin(series, number)
+}
+
+test "a number is read as it is on the command line" {
+  expect typed(each("tangle +2", "tangle 02")) == :begin(:tangle, 2)
+  expect typed("thicket 9223372036854775807") == :begin(:thicket, Int.max_value())
+}
+
+test "anything else after a series is a bad number" {
+  name = each(Series.all).name
+  expect typed(
+    "{name} {each("", "0", "-1", "x", "2 3", "2.0", "c4 n", "9223372036854775808")}"
+  ) fails :bad_number
+  expect typed(concat([name, " ", [0xff]])) fails :bad_number
+}
+
+test "any other line that isn't UTF-8 is unknown" {
+  expect typed(concat([each("c4 ", "aim c4 ", "tangle"), [0xff]])) fails :unknown
+}

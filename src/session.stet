@@ -54,6 +54,7 @@ spec fn is_carried_out(command: Command, before: Session, after: Session) -> Boo
     :restart => is_same_puzzle and after.game.swipes.size == 0
     :next if before.puzzle.number < Int.max_value() =>
       has_begun(after, before.puzzle.series, before.puzzle.number + 1)
+    :begin(series, number) => has_begun(after, series, number)
     :swipe(_) | :undo | :next | :aim(_) | :hint | :look | :help | :quit => identical(after, before)
   }
 }
@@ -99,6 +100,7 @@ pub fn Session.answer(edit self, line: [u8]) -> Text? {
     :undo => @undo()
     :restart => @restart()
     :next => @next()
+    :begin(series, number) => @begin(series, number)
     :look => @view()
     :help => help
     :quit => none
@@ -137,7 +139,11 @@ fn Session.restart(edit self) -> Text {
 
 fn Session.next(edit self) -> Text {
   number = @puzzle.number.checked_add(1) else return "This is the last {@puzzle.series.name}."
-  self = Session(number, @puzzle.series)
+  @begin(@puzzle.series, number)
+}
+
+fn Session.begin(edit self, series: Series, number: Number) -> Text {
+  self = Session(number, series)
   @view()
 }
 

@@ -168,6 +168,48 @@ test "restart and next stay among the tangles" {
   expect session.say("next").starts_with("Tangle 2\n") and session == Session(2, :tangle)
 }
 
+test "a tangle is the same however it's reached" {
+  set_time_limit(120s)
+  var session = Session(6), started = Session(2, :tangle)
+  expect session.say("TANGLE  2") == started.say("look") and session == started
+}
+
+test "choosing a thicket leaves nothing to undo, and next stays among the thickets" {
+  var session = Session(3, :tangle)
+  _ = session.say("g3 n")
+  reply = session.say("thicket 1")
+  expect reply.starts_with("Thicket 1\n") and reply.ends_with("Land 13 more leaves in 2 swipes.")
+  expect session.say("undo") == "There's no swipe to take back."
+  expect session.say("next").starts_with("Thicket 2\n")
+}
+
+test "choosing the one that's being played begins it afresh, even once it's over" {
+  series = each(Series.all)
+  var session = Session(1, series)
+  for _ in 0..each(1, 2) { _ = session.say("a1 s") }
+
+  _ = session.say("{series.name} 1")
+  expect session == Session(1, series)
+}
+
+test "a bad number changes nothing" {
+  var session = Session(1)
+  _ = session.say("d3 n")
+  before = session
+  for line in [
+    "tangle",
+    "tangle 0",
+    "tangle x",
+    "tangle 2 3",
+    "thicket -1",
+    "thicket 9223372036854775808",
+  ] {
+    expect session.say(line) == "Give a number from 1 up, such as tangle 3." and session == before
+  }
+
+  expect session.say("k2 n").contains("You win!")
+}
+
 test "nothing comes after the last thicket" {
   var session = Session(Int.max_value())
   expect session.say("next") == "This is the last thicket."
