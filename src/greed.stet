@@ -31,6 +31,19 @@ pub fn best_greedy_harvest(start: Thicket, swipe_limit: Size) -> Size? {
   best
 }
 
+// Says whether each of these swipes is greedy when its turn comes.
+pub fn are_all_greedy(start: Thicket, swipes: [Swipe]) -> Bool {
+  var position = start
+  for swipe in swipes {
+    (most, _) = greedy_swipes(position)
+    position = swiped(position, swipe)
+    is_safe = start.has(swipe.start) and position.on_ground(:nest) == 0
+    if not is_safe or position.on_ground(:leaf) < most { return false }
+  }
+
+  true
+}
+
 // Returns how many leaves are on the ground after a greedy swipe, and one such swipe for each set
 // of parts that they cut.
 fn greedy_swipes(thicket: Thicket) -> (Size, List<Swipe>) {

@@ -1,7 +1,7 @@
 import random
 import ./claws { Direction }
 import ./growth { grow }
-import ./sketch { sketch }
+import ./sketch { at, sketch }
 import ./squares { Square }
 
 // Tries every square and direction, so that it doesn't rely on the solver's list of swipes.
@@ -61,4 +61,32 @@ test "there's no answer once every safe swipe ties at no leaves" {
   thicket = sketch(3, 3, ["a3 trunk", "a3 r*"])
   expect best_greedy_harvest(thicket, 1) == 1
   expect best_greedy_harvest(thicket, 2) is none
+}
+
+test "a swipe is called greedy just when trying every swipe says so" (seed: Int) {
+  var rng = random.new(seed)
+  start = grow(:small, edit rng)
+  first = rng.choice(all_greedy_swipes(start)) else panic("some swipe is safe")
+  middle = played(start, [first])
+  greedy = all_greedy_swipes(middle)
+  others = cutting_swipes(middle)
+  for second in [greedy[rng.below(greedy.size)], others[rng.below(others.size)]] {
+    expect are_all_greedy(start, [first, second]) == greedy.has(second)
+  }
+}
+
+test "swipes that tie at no leaves are all greedy, even one that cuts nothing" {
+  thicket = sketch(3, 3, ["a3 trunk", "a3 rr*"])
+  (harvest, idle) =
+    (Swipe { start: at("c3"), direction: :n }, Swipe { start: at("a1"), direction: :s })
+  chip = Swipe { start: at("b3"), direction: :n }
+  expect are_all_greedy(thicket, [harvest, each(idle, chip), idle])
+  expect not are_all_greedy(thicket, [idle, harvest])
+}
+
+test "a swipe that drops a nest isn't greedy, however many leaves it lands" {
+  thicket = sketch(7, 4, ["a3 trunk", "a3 rrrrrr*", "b3 d*", "c3 u@", "f3 u*"])
+  reckless = Swipe { start: at("b3"), direction: :n }
+  expect played(thicket, [reckless]).on_ground(:leaf) == 3
+  expect not are_all_greedy(thicket, [reckless])
 }

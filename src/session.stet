@@ -3,6 +3,7 @@ import ./claws { Swipe, reach }
 import ./commands { Command }
 import ./falls { leaves_lodged, nest_falls }
 import ./game { Game }
+import ./greed { are_all_greedy }
 import ./picture { draw }
 import ./puzzle { Number, Puzzle, Series }
 import ./rules { leads_to }
@@ -110,7 +111,7 @@ pub fn Session.answer(edit self, line: [u8]) -> Text? {
 fn Session.swipe(edit self, swipe: Swipe) -> Text {
   proved require rules.starts_inside(swipe, @game.thicket)
 
-  if @game.outcome() != :playing { return verdict(@game) }
+  if @game.outcome() != :playing { return @verdict() }
 
   before = @game
   @game = before.after(swipe)
@@ -120,7 +121,7 @@ fn Session.swipe(edit self, swipe: Swipe) -> Text {
 }
 
 fn Session.hint(self) -> Text {
-  if @game.outcome() != :playing { return verdict(@game) }
+  if @game.outcome() != :playing { return @verdict() }
 
   swipe = @puzzle.hint(@game) else return "I can't see a way to win from here. Try undo."
   "Try {swipe}."
@@ -154,7 +155,7 @@ fn Session.view(self) -> Text {
     {@puzzle.series.title} {@puzzle.number}
     {draw(thicket)}
     Leaves: {aloft} aloft, {@game.harvest()} on the ground. Nests aloft: {nests}.
-    {verdict(@game)}
+    {@verdict()}
     """
 }
 
@@ -186,16 +187,23 @@ fn describe_falls(before: Thicket, after: Thicket) -> Text {
   lines
 }
 
-fn verdict(game: Game) -> Text {
-  missing = game.goal - game.harvest()
-  match game.outcome() {
+fn Session.verdict(self) -> Text {
+  missing = @game.goal - @game.harvest()
+  match @game.outcome() {
     :playing => {
-      swipes = game.swipes_left().with_noun("swipe", "swipes")
+      swipes = @game.swipes_left().with_noun("swipe", "swipes")
       "Land {missing.with_noun("more leaf", "more leaves")} in {swipes}."
     }
     :won => "Lunch is served, and every nest is safe. You win! Type next for more."
     :nest_dropped => "A nest has hit the ground. Type undo or restart."
-    :out_of_swipes => "You're out of swipes, and {leaves(missing)} short. Type undo or restart."
+    :out_of_swipes => {
+      ending = "You're out of swipes, and {leaves(missing)} short. Type undo or restart."
+      if @puzzle.series == :tangle and are_all_greedy(@puzzle.start.thicket, @game.swipes) {
+        "You took the most you could each time. Try settling for less at first.\n{ending}"
+      } else {
+        ending
+      }
+    }
   }
 }
 

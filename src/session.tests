@@ -1,4 +1,5 @@
 import random
+import ./greed { all_greedy_swipes }
 import ./growth { Scale, grow }
 import ./solver
 import ./squares { Square }
@@ -263,6 +264,73 @@ test "a swipe says that it cut nothing just when that's so" (
         == (count_uncut(after) == count_uncut(before))
     }
   }
+}
+
+const greedy_advice = "You took the most you could each time. Try settling for less at first."
+
+fn Session.swipe_greedily(edit self) -> Text { @say("{all_greedy_swipes(@game.thicket)[0]}") }
+
+test "every run of greedy swipes in tangle 1 runs out, and is told to settle for less" {
+  set_time_limit(120s)
+  var session = Session(1, :tangle), endings = Set<Text>()
+  for first in all_greedy_swipes(session.game.thicket) {
+    expect not session.say("{first}").contains(greedy_advice)
+    for second in all_greedy_swipes(session.game.thicket) {
+      reply = session.say("{second}")
+      [advice, ending] = reply.lines().last_items(2) else panic("the reply is too short")
+      expect advice == greedy_advice and ending.starts_with("You're out of swipes")
+      endings.add(ending)
+      _ = session.say("undo")
+    }
+
+    _ = session.say("undo")
+  }
+
+  expect endings.has("You're out of swipes, and 1 leaf short. Type undo or restart.")
+}
+
+test "the advice comes wherever the swipes are said to have run out, until one is taken back" {
+  var session = Session(1, :tangle)
+  _ = session.swipe_greedily()
+  ending = session.swipe_greedily().lines().last_items(2).join("\n")
+  expect ending.starts_with("{greedy_advice}\nYou're out of swipes")
+  expect session.say("look").ends_with("Nests aloft: 1.\n{ending}")
+  expect session.say("hint") == ending and session.say("c4 n") == ending
+
+  for line in ["undo", "look", "hint"] {
+    reply = session.say(line)
+    expect not reply.contains(greedy_advice) and not reply.contains("out of swipes")
+  }
+}
+
+test "a swipe that was taken back doesn't count against the advice" {
+  var session = Session(1, :tangle)
+  _ = session.say("a1 s")
+  _ = session.say(each("undo", "restart"))
+  _ = session.swipe_greedily()
+  expect session.swipe_greedily().contains(greedy_advice)
+}
+
+test "there's no advice if either swipe wasn't greedy" {
+  var session = Session(1, :tangle)
+  idle_turn = each(0, 1)
+  for turn in 0..2 {
+    reply = if turn == idle_turn { session.say("a1 s") } else { session.swipe_greedily() }
+    expect not reply.contains(greedy_advice)
+  }
+
+  expect session.game.outcome() == :out_of_swipes
+}
+
+test "there's no advice in an ordinary thicket, even if greedy swipes lose it" {
+  set_time_limit(120s)
+  var session = Session(6)
+  for line in ["n1 n", "s8 se", "m6 n", "t6 n"] {
+    expect not session.say(line).contains(greedy_advice)
+  }
+
+  expect session.game.outcome() == :out_of_swipes
+  expect are_all_greedy(session.puzzle.start.thicket, session.game.swipes)
 }
 
 fn Session.follow_hints(edit self) {
