@@ -14,18 +14,25 @@ const help = """
 
     ♣  leaf     ━━   wood joined to a trunk       █    trunk, too thick to cut
     Ü  nest     ──   loose wood that has lodged   ━┃━  a crossing, not a joint
+                ·    a loose chip of wood
 
   A swipe drags three parallel claws through {reach} squares each, with a gap between
-  the claws. A piece that's cut off from its trunk falls straight down, unless
-  any part of it rests on something. The directions are n (up), ne, e, se, s,
-  sw, w and nw.
+  the claws. The outer claws start two squares to each side of the middle one in
+  a straight swipe, and one diagonal step to each side in a slanting one. A piece
+  that's cut off from its trunk falls straight down, unless any part of it rests
+  on something. The directions are n (up), ne, e, se, s, sw, w and nw.
+
+  Tangles are a second series of thickets, and they need a plan. If you always
+  take the most leaves that you safely can, you'll fall short of the goal.
 
     c4 ne       swipe, with the middle claw starting at c4
     aim c4 ne   show what that swipe would cut, without making it
     hint        suggest a swipe
     undo        take back the last swipe
-    restart     begin this thicket again
-    next        go on to the next thicket
+    restart     begin this thicket or tangle again
+    next        go on to the next one in the same series
+    tangle 3    begin the tangle with that number
+    thicket 3   begin the ordinary thicket with that number
     look        show the thicket again
     quit        stop playing
   """

@@ -132,6 +132,21 @@ test "once a nest has dropped, no more swipes are made" {
   expect session.say("c4 n").starts_with("A nest has hit") and session.game == lost
 }
 
+test "the help explains tangles, their commands, chips and where the outer claws start" {
+  var session = Session(1)
+  text = session.say("help").words().list().join(" ")
+  for phrase in [
+    "Tangles are a second series",
+    "tangle 3 begin",
+    "thicket 3 begin",
+    "· a loose chip of wood",
+    "outer claws start two squares to each side",
+    "one diagonal step to each side",
+  ] {
+    expect text.contains(phrase)
+  }
+}
+
 test "mistakes and questions change nothing" {
   var session = Session(1)
   for _ in 0..each(0, 1, 2) { _ = session.say("c4 n") }
