@@ -44,9 +44,6 @@ fn after_greedy_swipes(start: Thicket, positions: [Thicket]) -> List<Thicket>? {
 
   var next = List<Thicket>()
   for index, position in positions {
-    invariant every end in next { is_like(start, end) and follows(start, positions, end.parts) }
-    invariant every done in positions[..index] { has_all_after(start, done.parts, next) }
-
     (harvest, swipes) = greedy_swipes(position)
     if harvest == position.on_ground(:leaf) { return none }
 

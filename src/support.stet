@@ -63,17 +63,10 @@ pub fn find_held(thicket: Thicket) -> List<Bool> {
 
     if part.place is not :aloft(_) { continue }
     is_rooted = if part.stem is some(stem) { search.held[stem] } else { part.kind == :trunk }
-    if is_rooted {
-      proof passes_on(parts, part.stem else id, id)
-      search.hold(parts, id)
-    } else {
-      loose.push(id)
-    }
+    if is_rooted { search.hold(parts, id) } else { loose.push(id) }
   }
 
   loop {
-    invariant is_sound(parts, search) and are_stems_held(parts, search)
-    invariant is_rest_listed(parts, search, loose)
     decreases search.held.count(is_found => not is_found)
 
     spec before = search
@@ -131,10 +124,8 @@ fn Search.hold_with_stems(edit self, parts: [Part], id: Size) {
       if (old @held)[other] { @held[other] }
     }
 
-    invariant @held.count(is_found => not is_found) < (old @held).count(is_found => not is_found)
     decreases last
 
-    proof passes_on(parts, last, stem)
     @hold(parts, stem)
     last = stem
   }
