@@ -17,11 +17,18 @@ enough leaves (♣) in a few swipes, and don't let a nest (Ü) reach the ground.
    ~~~~~~~~~~~~~~~~~~~~~~~~~~~~~~~~~~~~~~~
 ```
 
+After each swipe, you're told how many leaves lodged and where each nest fell.
+
+There are two numbered series. In the ordinary thickets, it's usually enough to be *greedy*, and
+always land the most leaves that you can without dropping a nest. In the tangles that leaves you at
+least a leaf short, so you need a plan.
+
 ## Playing
 Build it with `stet build`, and run it in a terminal that shows UTF-8.
 
     tmp/main                              # begins with thicket 1, above
     tmp/main 6                            # begins with thicket 6, the first large one
+    tmp/main --tangle 3                   # begins with tangle 3, or with no number, tangle 1
     printf 'd3 n\nk2 n\n' | tmp/main      # wins thicket 1
 
 | Type | To |
@@ -30,16 +37,17 @@ Build it with `stet build`, and run it in a terminal that shows UTF-8.
 | `aim d3 n` | see what that swipe would cut, but not what would fall |
 | `hint` | get the next swipe of a way to win |
 | `undo`, `restart` | take back one swipe, or all of them |
-| `next` | go on to the next thicket |
+| `next` | go on to the next one in the same series |
+| `tangle 3`, `thicket 3` | begin that one afresh |
 | `look`, `help`, `quit` | see the thicket again, see the rules, or stop |
 
 Each claw passes through five squares, and there's a gap between the claws. Heavy lines are wood
-that's joined to a trunk (█), and thin lines are loose wood. At `━┃━` two branches cross without
-joining, though one can snag on the other.
+that's joined to a trunk (█), thin lines are loose wood, and `·` is a loose chip. At `━┃━` two
+branches cross without joining, though one can snag on the other.
 
 ## How sure it is
 The claims compare the game with the plain rules in src/rules.stet, and with what src/support.stet
-counts as held up.
+counts as held up. What's said of thickets here goes for tangles too, apart from the goal.
 
 **Proved**
 - A swipe cuts all the wood, leaves and nests that the three claws cross, and nothing else. Every
@@ -55,11 +63,19 @@ counts as held up.
   exactly when a nest is on the ground or the swipes have run out. No swipe is made after that.
 - The thicket in play is always what your swipes have made of the one that you began with.
 - A line that's read as a swipe makes just that swipe, if the game isn't over. `undo` takes back
-  one, `restart` takes back all, and `next` begins the next thicket. Any other line changes nothing.
+  one, `restart` takes back all, `next` begins the next in the same series, and `tangle N` or
+  `thicket N` begins that one with nothing to undo. Any other line changes nothing.
   How a line is read is only tested, except that a swipe is proved to start inside the thicket.
 - After the swipe that a hint gives, the thicket can still be won. If you follow the hints from the
   start, there's always another until you've won. Printing that swipe is only tested. After a swipe
   of your own, a hint can miss a way to win.
+- A tangle's goal is one leaf more than the most that any run of greedy swipes lands within the
+  limit. So no such run wins it, however ties are broken.
+- Whether all your swipes were greedy is worked out exactly. When the advice about that is shown is
+  only tested.
+- The count of leaves that lodged is exactly those that moved and are still aloft. Each nest that
+  moved is listed once, in order, with where it was and where it ended up, and no other is. Putting
+  those into the reply is only tested.
 
 **Checked at run time**
 
@@ -72,8 +88,11 @@ one ends is only tested.
 - The first swipe that would land the most leaves drops a nest.
 
 **Only tested**
-- That the goal is 90% of the best harvest that the search finds, and that a number always gives the
-  same thicket.
+- That an ordinary thicket's goal is 90% of the best harvest that the search finds, and that a number
+  always gives the same thicket, or the same tangle.
+- That each of tangles 1 to 50 appears within ten seconds, by slow/tangles.sh. On one core, a large
+  tangle takes under two seconds on average, and the slowest of those about five. A later one can
+  take over ten.
 - The picture, what `aim` marks, the printed counts and messages, and the shapes of thickets.
 - Color, NO_COLOR and the exit codes.
 
