@@ -88,8 +88,8 @@ one ends is only tested.
 - The first swipe that would land the most leaves drops a nest.
 
 **Only tested**
-- That an ordinary thicket's goal is 90% of the best harvest that the search finds, and that a number
-  always gives the same thicket, or the same tangle.
+- That an ordinary thicket's goal is 90% of the best harvest that the search finds, and that a
+  number always gives the same thicket, or the same tangle.
 - That each of tangles 1 to 50 appears within ten seconds, by slow/tangles.sh. On one core, a large
   tangle takes under two seconds on average, and the slowest of those about five. A later one can
   take over ten.

@@ -1,6 +1,6 @@
 #!/bin/sh
-# Checks that each of tangles 1 to 50 appears within ten seconds. It takes over a minute, so the gate
-# doesn't run it: stet build && PROGRAM=tmp/main sh slow/tangles.sh
+# Checks that each of tangles 1 to 50 appears within ten seconds. It takes about a minute, so the
+# gate doesn't run it: stet build && PROGRAM=tmp/main sh slow/tangles.sh
 set -eu
 
 for number in $(seq 1 50); do
