@@ -1,7 +1,7 @@
 # Notes
 
 ## Open questions about the spec
-None.
+- What should `harder` do when one more leaf can't be landed? The ticket has it raise the goal after any win, but no two swipes land 16 leaves in thicket 1, and a win in thicket 2 can take all 11. That goal would break rules 5 and 11, so for now `harder` refuses unless it finds a way to win. Trying every way would take far too long in a large thicket, so it can refuse a goal that could be met.
 
 ## Rules that must always hold
 1. A piece falls only when it has no remaining connection or support.
@@ -16,6 +16,8 @@ None.
 10. No run of greedy swipes wins a tangle, however ties are broken.
 11. Every tangle can be won within its swipe limit without dropping a nest, and following the hints from the start wins it.
 12. What I'm told has lodged or fallen is exactly what did.
+13. When `harder` raises the goal, the swipes that just won no longer win.
+14. `harder` never changes the branches, the leaves, the nests or the number of swipes that I begin with.
 
 ## Other rules
 - A claw shreds the wood in each square that it crosses, including both branches of a crossing. It cuts a leaf or a nest loose, and leaves it whole. It passes over a trunk.
@@ -31,11 +33,14 @@ None.
 - Thickets 1 and 2 have 1 nest and 2 swipes, 3 to 5 have 2 nests and 3 swipes, and the rest have 4 of each. A number always gives the same thicket.
 - Tangles are a second numbered series. Tangle N has the size, nests and swipes of thicket N, but other branches. Every rule of thickets and hints holds for tangles, except the one for the goal.
 - A swipe is greedy if it drops no nest, and no other swipe from that position lands more leaves without dropping one. Swipes that tie are all greedy, even at no leaves.
-- A thicket's goal is 90% of the best harvest that the search finds, rounded down. A tangle's is one leaf more than the most that any run of greedy swipes lands within the limit.
+- A thicket's usual goal is 90% of the best harvest that the search finds, rounded down. A tangle's is one leaf more than the most that any run of greedy swipes lands within the limit.
 - When a tangle's swipes run out, and all those not taken back were greedy, "You took the most you could each time…" comes just above "You're out of swipes…", wherever that's shown.
 - Each of tangles 1 to 50 appears within ten seconds.
 - The first swipe that would land the most leaves always drops a nest.
 - A player who follows the hints from the start always wins. After any other swipe a hint has to search, and can miss a way to win.
+- After a win, `harder` begins the same thicket or tangle again, with nothing to undo, and a goal of one leaf more than that win landed. It replies "Go again, for 14 leaves this time.", a blank line, and what `restart` would show.
+- The raised goal counts for the line under the picture, winning, running out of swipes and hints. `restart` and `undo` keep it. `next`, `thicket N` and `tangle N` begin with the usual goal, even for the number being played.
+- Unless the game as it stands is won, `harder` replies "Win this one first." If it finds no way to meet the new goal, it replies "I can't see a way to land more leaves than that. Type next for more." Neither changes anything. With more words after it, it's a mistyped line.
 - `tangle N` and `thicket N` begin that one afresh at any time, and leave nothing to undo. N is read as on the command line, from 1 to 9223372036854775807, so `+2` and `02` are 2. Anything else after either word gets "Give a number from 1 up, such as tangle 3.", and changes nothing.
 - `next` and `restart` stay in the series being played. After the last number, `next` says "This is the last thicket." or "This is the last tangle."
 - `next` works whether or not the thicket is won. Nothing is saved between runs.
