@@ -6,11 +6,14 @@ import ./rules { after_cut, leads_to, starts_inside }
 import ./squares { Square }
 import ./thicket { Thicket }
 
-const beam_width = 6  // how many positions are searched further after each swipe
+// How many positions are searched further after each swipe. A wide search misses less, but takes
+// seconds in a large thicket.
+const usual_beam = 6
+pub const wide_beam = 200
 
 // Plays on from this position, and returns the best game that it finds with no nest dropped. That's
 // a win in as few swipes as it can, or else the largest harvest.
-pub fn play_best(game: Game) -> Game {
+pub fn play_best(game: Game, beam_width: Size = usual_beam) -> Game {
   claim plays_on(game, result)
 
   var best = game, beam: List<Game> = [game]
@@ -26,7 +29,7 @@ pub fn play_best(game: Game) -> Game {
         // One more swipe from a game that's still being played is one that a player could make.
         invariant every kept in next { plays_on(game, kept) }
 
-        admit(edit next, position.after(swipe))
+        admit(edit next, position.after(swipe), beam_width)
       }
     }
 
@@ -46,13 +49,13 @@ pub spec fn plays_on(earlier: Game, later: Game) -> Bool {
 
 // Keeps the beam sorted with the largest harvest first. Games that have landed the same leaves
 // count as one, or else the beam would fill up with slight variations of a single swipe.
-fn admit(edit beam: List<Game>, take game: Game) {
+fn admit(edit beam: List<Game>, take game: Game, beam_width: Size) {
   claim every kept in beam { kept == old game or (old beam).has(kept) }
 
   if game.outcome() == :nest_dropped { return }
 
   harvest = game.harvest()
-  rank = beam.count(other => other.harvest() >= harvest)
+  rank = beam.partition_point(other => other.harvest() >= harvest)
   if rank < beam_width and not beam.any(other => has_same_harvest(other.thicket, game.thicket)) {
     beam.insert(rank, game)
     beam.truncate(beam_width)

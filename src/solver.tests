@@ -1,5 +1,6 @@
 import random
 import ./growth { grow }
+import ./puzzle { Puzzle }
 import ./sketch { sketch }
 
 test "gives up a leaf to spare a nest" {
@@ -33,4 +34,11 @@ test "with one swipe, no safe swipe beats the one that it finds" (seed: Int) {
   }
 
   expect play_best(game).harvest() == most
+}
+
+test "a wide search finds a win that the usual one misses" {
+  set_time_limit(120s)
+  game = Game(Puzzle(5).start.thicket, 17, 3)
+  expect play_best(game).harvest() == 16
+  expect play_best(game, wide_beam).outcome() == :won
 }
