@@ -5,7 +5,7 @@ import ./game { Game }
 import ./greed { best_greedy_harvest }
 import ./growth { Scale, grow }
 import ./rules { after_swipe, after_swipes, can_make, is_solution, leads_to, leaves_landed }
-import ./solver { cutting_swipes, play_best }
+import ./solver { cutting_swipes, play_best, wide_beam }
 
 pub type Number = Int where it >= 1
 
@@ -22,6 +22,7 @@ const goal_percent = 90
 pub type Puzzle {
   pub readonly series: Series,
   pub readonly number: Number,
+  pub readonly usual_goal: Size,  // the start's goal, until the player asks for a harder one
   pub readonly start: Game,
   pub readonly solution: List<Swipe>,
 }
@@ -33,12 +34,13 @@ pub type Puzzle {
   // Later thickets have more nests and more swipes.
   claim (@start.thicket.parts.count(part => part.kind == :nest), @start.swipe_limit)
     == if @number <= 2 { (1, 2) } else if @number <= 5 { (2, 3) } else { (4, 4) }
-  claim @solution.size == @start.swipe_limit
+  claim @start.goal >= @usual_goal
+  claim if @start.goal == @usual_goal { @solution.size == @start.swipe_limit }
   // The first swipe that would land the most leaves drops a nest.
   claim rules.is_greed_punished(@start.thicket)
-  // A tangle's goal is one leaf more than the most that any run of greedy swipes lands.
+  // A tangle's usual goal is one leaf more than the most that any run of greedy swipes lands.
   claim if @series == :tangle {
-    rules.is_best_greedy_harvest(@start.thicket, @start.swipe_limit, @start.goal - 1)
+    rules.is_best_greedy_harvest(@start.thicket, @start.swipe_limit, @usual_goal - 1)
   }
 
 // No run of greedy swipes wins a tangle, however ties are broken.
@@ -62,6 +64,7 @@ table swipe_limit_of(scale: Scale) -> Size {
 // In each series, the same number always gives the same puzzle.
 pub fn Puzzle.new(number: Number, series: Series = :thicket) -> Puzzle {
   claim result.number == number and result.series == series
+  claim result.start.goal == result.usual_goal
 
   scale = scale_of(number)
   var rng = random.new(match series {
@@ -85,9 +88,35 @@ pub fn Puzzle.new(number: Number, series: Series = :thicket) -> Puzzle {
 
     // A thicket that the search wins with a swipe to spare is too easy.
     if solution.size == start.swipe_limit and wins(start, solution) {
-      return Puzzle { series, number, start, solution }
+      return Puzzle { series, number, usual_goal: goal, start, solution }
     }
   }
+}
+
+// Returns this puzzle with a goal of one leaf more than the win landed. Every puzzle has to be
+// winnable, so it returns none if the search can't find a way to land that many.
+pub fn Puzzle.harder(self, win: Game) -> Puzzle? {
+  proved require leads_to(@start, win) and win.outcome() == :won
+
+  // The goal goes up by one leaf from the win, and nothing else about the start changes.
+  claim if result is some(harder) {
+    harder.start.goal == leaves_landed(win.thicket.parts) + 1
+      and harder.start.thicket == @start.thicket
+      and harder.start.swipe_limit == @start.swipe_limit
+      and (harder.series, harder.number, harder.usual_goal) == (@series, @number, @usual_goal)
+  }
+
+  // The swipes that just won no longer win, and nor does the game end before they're all made.
+  claim if result is some(harder) {
+    not is_solution(harder.start, win.swipes) and can_make(harder.start, win.swipes)
+  }
+
+  start = Game(@start.thicket, win.harvest() + 1, @start.swipe_limit)
+  var best = play_best(start)
+  if best.outcome() != :won { best = play_best(start, wide_beam) }
+  if not wins(start, best.swipes) { return none }
+
+  Puzzle { ..self, start, solution: best.swipes }
 }
 
 // Returns the next swipe of a way to win, or none if the search can't find one.

@@ -124,3 +124,57 @@ test "the check of a solution rejects each way of not winning" {
   expect not wins(start, [reckless, good]) and not wins(start, [swipe("d3", :n)])
   expect not wins(start, [swipe("c5", :s)])  // This begins above the thicket.
 }
+
+fn Puzzle.played(self, swipes: [Swipe]) -> Game {
+  var game = @start
+  for swipe in swipes { game = game.after(swipe) }
+
+  game
+}
+
+test "a harder puzzle is the same thicket, with a goal one leaf above the win" {
+  usual = Puzzle(1)
+  (second, goal) = each(("f3", 14), ("j1", 15))
+  win = usual.played([swipe("d3", :n), swipe(second, :n)])
+  harder = usual.harder(win) else panic("it wasn't raised")
+  expect harder.start == Game(usual.start.thicket, goal, 2)
+  expect not wins(harder.start, win.swipes)
+  expect_fair(harder)
+}
+
+test "a goal is raised even if only the wide search can meet it" {
+  set_time_limit(120s)
+  usual = Puzzle(5)
+  win = usual.played(play_best(Game(usual.start.thicket, 16, 3)).swipes)
+  harder = usual.harder(win) else panic("it wasn't raised")
+  expect harder.start.goal == 17 and play_best(harder.start).outcome() != :won
+  expect_fair(harder)
+}
+
+// Tries every pair of swipes that cut something. One that cuts nothing couldn't help.
+fn most_in_two_swipes(start: Game) -> Size {
+  unreachable = Game(start.thicket, 1000, 2)
+  var most = 0
+  for first in cutting_swipes(start.thicket) {
+    middle = unreachable.after(first)
+    if middle.outcome() == :nest_dropped { continue }
+    most = max(most, middle.harvest())
+    for second in cutting_swipes(middle.thicket) {
+      end = middle.after(second)
+      if end.outcome() != :nest_dropped { most = max(most, end.harvest()) }
+    }
+  }
+
+  most
+}
+
+test "in each puzzle of two swipes, the goal rises until no swipes could meet it, and no further" {
+  set_time_limit(120s)
+  var puzzle = Puzzle(each(1, 2), each(Series.all))
+  while puzzle.harder(puzzle.played(puzzle.solution)) is some(harder) {
+    expect_fair(harder)
+    puzzle = harder
+  }
+
+  expect puzzle.played(puzzle.solution).harvest() == most_in_two_swipes(puzzle.start)
+}
