@@ -10,6 +10,7 @@ pub type Command =
   | hint
   | undo
   | restart
+  | harder
   | next
   | begin(Series, Number)
   | look
@@ -37,6 +38,7 @@ pub fn parse(line: [u8], thicket: Thicket) -> Command {
     ["hint"] => :hint
     ["undo"] => :undo
     ["restart"] => :restart
+    ["harder"] => :harder
     ["next"] => :next
     ["help"] | ["?"] => :help
     ["quit"] => :quit

@@ -26,6 +26,7 @@ test "each word gives its own command, and only when it's alone" {
     ("hint", :hint),
     ("undo", :undo),
     ("restart", :restart),
+    ("harder", :harder),
     ("next", :next),
     ("help", :help),
     ("?", :help),

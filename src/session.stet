@@ -30,6 +30,7 @@ const help = """
     hint        suggest a swipe
     undo        take back the last swipe
     restart     begin this thicket or tangle again
+    harder      after a win, go again for one more leaf
     next        go on to the next one in the same series
     tangle 3    begin the tangle with that number
     thicket 3   begin the ordinary thicket with that number
@@ -60,16 +61,24 @@ spec fn is_carried_out(command: Command, before: Session, after: Session) -> Boo
       is_same_puzzle and after.game.swipes == made + [swipe]
     :undo if made.size > 0 => is_same_puzzle and after.game.swipes == made[..made.size - 1]
     :restart => is_same_puzzle and after.game.swipes.size == 0
+    :harder if before.game.outcome() == :won => if before.puzzle.harder(before.game)
+        is some(harder) {
+      after.puzzle == harder and after.game == harder.start
+    } else {
+      identical(after, before)
+    }
     :next if before.puzzle.number < Int.max_value() =>
       has_begun(after, before.puzzle.series, before.puzzle.number + 1)
     :begin(series, number) => has_begun(after, series, number)
-    :swipe(_) | :undo | :next | :aim(_) | :hint | :look | :help | :quit => identical(after, before)
+    :swipe(_) | :undo | :harder | :next | :aim(_) | :hint | :look | :help | :quit =>
+      identical(after, before)
   }
 }
 
 spec fn has_begun(session: Session, series: Series, number: Int) -> Bool {
   session.puzzle.series == series
     and session.puzzle.number == number
+    and session.game.goal == session.puzzle.usual_goal
     and session.game.swipes.size == 0
 }
 
@@ -107,6 +116,7 @@ pub fn Session.answer(edit self, line: [u8]) -> Text? {
     :hint => @hint()
     :undo => @undo()
     :restart => @restart()
+    :harder => @harder()
     :next => @next()
     :begin(series, number) => @begin(series, number)
     :look => @view()
@@ -143,6 +153,15 @@ fn Session.restart(edit self) -> Text {
   @game = @puzzle.start
   @past.clear()
   @view()
+}
+
+fn Session.harder(edit self) -> Text {
+  if @game.outcome() != :won { return "Win this one first." }
+
+  harder = @puzzle.harder(@game)
+    else return "I can't see a way to land more leaves than that. Type next for more."
+  self = Session { game: harder.start, puzzle: harder }
+  "Go again, for {leaves(@game.goal)} this time.\n\n{@view()}"
 }
 
 fn Session.next(edit self) -> Text {

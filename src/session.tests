@@ -372,6 +372,121 @@ test "a hint says so if it finds no way to win" {
   expect session.say("hint") == "I can't see a way to win from here. Try undo."
 }
 
+// Returns the reply to the last line.
+fn Session.say_all(edit self, lines: [Str]) -> Text {
+  var reply = ""
+  for line in lines { reply = @say(line) }
+
+  reply
+}
+
+const win_line = "Lunch is served, and every nest is safe. You win! Type next for more."
+
+test "harder begins the same thicket again for one more leaf, with nothing to undo" {
+  var session = Session(1)
+  picture = draw(session.game.thicket)
+  expect session.say_all(["d3 n", "f3 n"]).ends_with(win_line) and session.game.harvest() == 13
+  expect session.say("harder") == """
+    Go again, for 14 leaves this time.
+
+    Thicket 1
+    {picture}
+    Leaves: 17 aloft, 0 on the ground. Nests aloft: 1.
+    Land 14 more leaves in 2 swipes.
+    """
+  expect session.say("undo") == "There's no swipe to take back."
+}
+
+test "the raised goal lasts through undo and restart, and can be raised again" {
+  var session = Session(1)
+  expect session.say_all(["d3 n", "f3 n", "harder", "d3 n", "f3 n"])
+    .ends_with("\nYou're out of swipes, and 1 leaf short. Type undo or restart.")
+  expect session.say("undo").ends_with("\nLand 4 more leaves in 1 swipe.")
+  expect session.say("restart").ends_with("\nLand 14 more leaves in 2 swipes.")
+  expect session.say_all(["d3 n", "j1 n"]).ends_with(win_line) and session.game.harvest() == 14
+  expect session.say("harder").starts_with("Go again, for 15 leaves this time.\n")
+  expect session.say_all(["d3 n", "k2 n"]).ends_with(win_line)
+}
+
+test "harder counts from the leaves that landed, and not from the goal" {
+  var session = Session(1)
+  expect session.say_all(["d3 n", "j1 n", "harder"])
+    .starts_with("Go again, for 15 leaves this time.\n")
+}
+
+test "harder changes nothing unless the game as it stands is won" {
+  var session = Session(1)
+  lines: List<Str> = each(
+    [],
+    ["d3 n"],
+    ["d3 n", "g3 n"],
+    ["a1 s", "a1 s"],
+    ["d3 n", "f3 n", "undo"],
+    ["d3 n", "f3 n", "restart"],
+    ["d3 n", "f3 n", "harder"],
+  )
+  _ = session.say_all(lines)
+  before = session
+  expect session.say("harder") == "Win this one first." and session == before
+}
+
+test "a refused harder leaves the win to be had, and harder with more words is mistyped" {
+  var session = Session(1)
+  expect session.say_all(["d3 n", "f3 n", "undo", "harder", "f3 n"]).ends_with(win_line)
+  won = session
+  expect session.say("harder 2") == "Type a square and a direction, such as c4 ne, or type help."
+  expect session == won
+}
+
+test "next and a number begin with the usual goal" {
+  set_time_limit(120s)
+  var session = Session(4)
+  expect session.say_all(["n2 n", "f1 n", "b4 n"]).ends_with(win_line)
+  expect session.say("HARDER").ends_with("\nLand 17 more leaves in 3 swipes.")
+
+  (line, title, goal) = each(("thicket 4", "Thicket 4", 16), ("next", "Thicket 5", 14))
+  reply = session.say(line)
+  expect reply.starts_with("{title}\n")
+    and reply.ends_with("\nLand {goal} more leaves in 3 swipes.")
+}
+
+test "a harder tangle still advises against greed, and its hints meet the new goal" {
+  set_time_limit(120s)
+  var session = Session(3, :tangle)
+  reply = session.say_all(["c1 n", "o4 n", "a3 ne", "harder"])
+  expect reply.starts_with("Go again, for 21 leaves this time.\n\nTangle 3\n")
+  expect reply.ends_with("\nLand 21 more leaves in 3 swipes.")
+  expect session.say_all(["g2 ne", "n3 ne", "c4 nw"])
+    .ends_with("\n{greedy_advice}\nYou're out of swipes, and 2 leaves short. Type undo or restart.")
+
+  _ = session.say("restart")
+  session.follow_hints()
+  expect session.game.outcome() == :won and session.game.harvest() >= 21
+  expect session.say("tangle 3").ends_with("\nLand 20 more leaves in 3 swipes.")
+}
+
+test "after a swipe of the player's own, hints aim for the raised goal" {
+  var session = Session(1)
+  _ = session.say_all(["d3 n", "j1 n", "harder", "k2 n"])
+  session.follow_hints()
+  expect session.game.outcome() == :won and session.game.harvest() == 15
+}
+
+test "harder leaves the win as it is if no more leaves can be landed" {
+  (number, series, most) = each((1, Series.thicket, 15), (2, :thicket, 11), (1, :tangle, 13))
+  var session = Session(number, series)
+  session.follow_hints()
+  won = session
+  expect session.say("harder")
+    == "I can't see a way to land more leaves than that. Type next for more."
+  expect session == won and won.game.harvest() == most
+}
+
+test "the help lists harder" {
+  var session = Session(1)
+  expect session.say("help").contains("\n  harder      after a win, go again for one more leaf\n")
+}
+
 type Action = swipe(u8, u8, claws.Direction) | undo | restart | junk(List<u8>)
 
 test "whatever is typed, the printed leaves add up to the starting number" (actions: List<Action>) {
