@@ -34,3 +34,11 @@ for args in 2 5 8 "--tangle 1" "--tangle 4" "--tangle 6"; do
   "$PROGRAM" $args < moves > out
   expect_text "You win!"
 done
+
+# In a large thicket, harder takes a wide search, whether or not it finds a way to one more leaf.
+printf 'o4 ne\ng1 n\nh7 n\nd4 nw\nharder\nhint\n' | "$PROGRAM" --tangle 6 > out
+expect_text "Go again, for 27 leaves this time."
+expect_text "Try "
+
+printf 't3 n\nl3 ne\nt7 n\nf5 ne\nharder\n' | "$PROGRAM" 6 > out
+expect_text "I can't see a way to land more leaves than that."
