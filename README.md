@@ -23,6 +23,10 @@ There are two numbered series. In the ordinary thickets, it's usually enough to 
 always land the most leaves that you can without dropping a nest. In the tangles that leaves you at
 least a leaf short, so you need a plan.
 
+Once you've won, `harder` lets you go again for one leaf more than you landed. It first looks for a
+way to do that, which can take about six seconds in a large thicket. If it can't find one, it says
+so and leaves your win as it is.
+
 ## Playing
 Build it with `stet build`, and run it in a terminal that shows UTF-8.
 
@@ -37,6 +41,7 @@ Build it with `stet build`, and run it in a terminal that shows UTF-8.
 | `aim d3 n` | see what that swipe would cut, but not what would fall |
 | `hint` | get the next swipe of a way to win |
 | `undo`, `restart` | take back one swipe, or all of them |
+| `harder` | after a win, begin again with a goal of one leaf more than you landed |
 | `next` | go on to the next one in the same series |
 | `tangle 3`, `thicket 3` | begin that one afresh |
 | `look`, `help`, `quit` | see the thicket again, see the rules, or stop |
@@ -64,13 +69,18 @@ counts as held up. What's said of thickets here goes for tangles too, apart from
 - The thicket in play is always what your swipes have made of the one that you began with.
 - A line that's read as a swipe makes just that swipe, if the game isn't over. `undo` takes back
   one, `restart` takes back all, `next` begins the next in the same series, and `tangle N` or
-  `thicket N` begins that one with nothing to undo. Any other line changes nothing.
-  How a line is read is only tested, except that a swipe is proved to start inside the thicket.
+  `thicket N` begins that one with nothing to undo. Apart from `harder`, any other line changes
+  nothing. How a line is read is only tested, except that a swipe is proved to start inside the
+  thicket.
+- `harder` changes nothing unless the game is won. If it then changes anything, it begins again
+  with the same branches, leaves, nests and number of swipes, nothing to undo, and a goal of one
+  leaf more than you landed. The swipes that just won no longer win. `undo` and `restart` keep that
+  goal, and `next`, `tangle N` and `thicket N` begin with the usual one.
 - After the swipe that a hint gives, the thicket can still be won. If you follow the hints from the
   start, there's always another until you've won. Printing that swipe is only tested. After a swipe
   of your own, a hint can miss a way to win.
-- A tangle's goal is one leaf more than the most that any run of greedy swipes lands within the
-  limit. So no such run wins it, however ties are broken.
+- A tangle's usual goal is one leaf more than the most that any run of greedy swipes lands within
+  the limit. So no such run wins it, however ties are broken, even after `harder`.
 - Whether all your swipes were greedy is worked out exactly. When the advice about that is shown is
   only tested.
 - The count of leaves that lodged is exactly those that moved and are still aloft. Each nest that
@@ -83,13 +93,15 @@ Thickets are grown at random until one passes the checks below. It's proved that
 shown without passing them, and that one which passes really keeps these rules. That the search for
 one ends is only tested.
 - It can be harvested within its swipe limit without dropping a nest, by swipes that a player could
-  make.
+  make. `harder` makes this check again before it raises a goal.
 - It has as many nests and swipes as its number calls for.
 - The first swipe that would land the most leaves drops a nest.
 
 **Only tested**
-- That an ordinary thicket's goal is 90% of the best harvest that the search finds, and that a
-  number always gives the same thicket, or the same tangle.
+- That an ordinary thicket's usual goal is 90% of the best harvest that the search finds, and that
+  a number always gives the same thicket, or the same tangle.
+- That `harder` does raise the goal when one more leaf can be landed. In thickets and tangles 1 and
+  2, it's compared with trying every pair of swipes. In larger ones its search can miss a way.
 - That each of tangles 1 to 50 appears within ten seconds, by slow/tangles.sh. On one core, a large
   tangle takes under two seconds on average, and the slowest of those about five. A later one can
   take over ten.
