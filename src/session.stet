@@ -61,11 +61,9 @@ spec fn is_carried_out(command: Command, before: Session, after: Session) -> Boo
       is_same_puzzle and after.game.swipes == made + [swipe]
     :undo if made.size > 0 => is_same_puzzle and after.game.swipes == made[..made.size - 1]
     :restart => is_same_puzzle and after.game.swipes.size == 0
-    :harder if before.game.outcome() == :won => if before.puzzle.harder(before.game)
-        is some(harder) {
-      after.puzzle == harder and after.game == harder.start
-    } else {
-      identical(after, before)
+    :harder if before.game.outcome() == :won => match before.puzzle.harder(before.game) {
+      some(harder) => after.puzzle == harder and after.game == harder.start
+      none => identical(after, before)
     }
     :next if before.puzzle.number < Int.max_value() =>
       has_begun(after, before.puzzle.series, before.puzzle.number + 1)
