@@ -54,58 +54,58 @@ branches cross without joining, though one can snag on the other.
 The claims compare the game with the plain rules in src/rules.stet, and with what src/support.stet
 counts as held up. What's said of thickets here goes for tangles too, apart from the goal.
 
+The proofs are about what the game works out. Reading what you type, and putting the right picture,
+count, hint or message in the reply, are only tested.
+
 **Proved**
-- A swipe cuts all the wood, leaves and nests that the three claws cross, and nothing else. Every
-  part then ends up just where the rules put it. The claws' reach and the compass directions are
-  taken as given, and are only tested.
+- A swipe starts inside the thicket. It cuts all the wood, leaves and nests that the three claws
+  cross, and nothing else. The claws' reach and the compass directions are only tested.
 - A piece falls only when it has no remaining connection or support. It falls straight down, keeps
   its shape until it breaks up on the ground, and never passes into or through anything below it.
-- Nothing hangs in midair, at the start or after any line. Settling always comes to an end. That
-  trunks stand on the ground, and that each part grows next to its stem, is only tested.
+- Every fall comes to an end, and nothing ever hangs in midair. That trunks stand on the ground,
+  and that each part grows next to its stem, is only tested.
 - Leaves aloft and leaves on the ground always add up to the starting number. At the start, they're
   all aloft.
-- A game is won exactly when enough leaves have landed and every nest is aloft. Otherwise it's lost
-  exactly when a nest is on the ground or the swipes have run out. No swipe is made after that.
+- You win exactly when enough leaves have landed and every nest is aloft. Otherwise you lose
+  exactly when a nest is on the ground or the swipes have run out. No swipe is made after either.
 - The thicket in play is always what your swipes have made of the one that you began with.
-- A line that's read as a swipe makes just that swipe, if the game isn't over. `undo` takes back
-  one, `restart` takes back all, `next` begins the next in the same series, and `tangle N` or
-  `thicket N` begins that one with nothing to undo. Apart from `harder`, any other line changes
-  nothing. How a line is read is only tested, except that a swipe is proved to start inside the
-  thicket.
-- `harder` changes nothing unless the game is won. If it then changes anything, it begins again
-  with the same branches, leaves, nests and number of swipes, nothing to undo, and a goal of one
-  leaf more than you landed. The swipes that just won no longer win. `undo` and `restart` keep that
-  goal, and `next`, `tangle N` and `thicket N` begin with the usual one.
+- While the game is on, typing a swipe makes just that swipe. `undo` takes back one, and `restart`
+  takes back all. `aim`, `hint`, `look`, `help` and a mistyped line change nothing.
+- `next` begins the next in the same series, and `tangle N` or `thicket N` begins that one. Each
+  starts with the usual goal and nothing to undo.
+- `harder` either changes nothing or, only after a win, begins again with a goal of one leaf more
+  than you landed. The branches, leaves, nests and number of swipes are as they began, and there's
+  nothing to undo. The swipes that just won no longer win. `undo` and `restart` keep the new goal.
 - After the swipe that a hint gives, the thicket can still be won. If you follow the hints from the
-  start, there's always another until you've won. Printing that swipe is only tested. After a swipe
-  of your own, a hint can miss a way to win.
-- A tangle's usual goal is one leaf more than the most that any run of greedy swipes lands within
-  the limit. So no such run wins it, however ties are broken, even after `harder`.
-- Whether all your swipes were greedy is worked out exactly. When the advice about that is shown is
-  only tested.
-- The count of leaves that lodged is exactly those that moved and are still aloft. Each nest that
-  moved is listed once, in order, with where it was and where it ended up, and no other is. Putting
-  those into the reply is only tested.
+  start, there's always another until you've won. After a swipe of your own, a hint can say that it
+  sees no way to win when there is one.
+- A tangle's usual goal is one leaf more than the most that greedy swipes can land within the limit.
+  So greedy swipes alone never win it, however ties are broken, even after `harder`.
+- The game works out exactly whether all your swipes were greedy. When it advises you to settle for
+  less is only tested.
+- The game works out exactly how many leaves fell and lodged, and which nests moved, from where and
+  to where. Each of those nests is listed once, from left to right.
 
 **Checked at run time**
 
 Thickets are grown at random until one passes the checks below. It's proved that no thicket can be
-shown without passing them, and that one which passes really keeps these rules. That the search for
-one ends is only tested.
+played without passing them, and that one which passes really keeps these rules. That a thicket
+which passes always turns up is only tested.
 - It can be harvested within its swipe limit without dropping a nest, by swipes that a player could
   make. `harder` makes this check again before it raises a goal.
 - It has as many nests and swipes as its number calls for.
-- The first swipe that would land the most leaves drops a nest.
+- Of all the swipes that you could open with, those that land the most leaves drop a nest.
 
 **Only tested**
 - That an ordinary thicket's usual goal is 90% of the best harvest that the search finds, and that
   a number always gives the same thicket, or the same tangle.
 - That `harder` does raise the goal when one more leaf can be landed. In thickets and tangles 1 and
-  2, it's compared with trying every pair of swipes. In larger ones its search can miss a way.
+  2, it's compared with trying every pair of swipes. In larger ones it can refuse a goal that could
+  be met, as it does after a win with 37 leaves in tangle 13.
 - That each of tangles 1 to 50 appears within ten seconds, by slow/tangles.sh. On one core, a large
   tangle takes under two seconds on average, and the slowest of those about five. A later one can
   take over ten.
-- The picture, what `aim` marks, the printed counts and messages, and the shapes of thickets.
+- What `aim` marks, and the shapes of thickets.
 - Color, NO_COLOR and the exit codes.
 
 Whole games are also compared with a separate, plain model, which checks the rules themselves.
