@@ -487,6 +487,48 @@ test "the help lists harder" {
   expect session.say("help").contains("\n  harder      after a win, go again for one more leaf\n")
 }
 
+// Checks that there's a hint, and that following the hints wins with at least so many leaves.
+fn Session.expect_hints_to_land(edit self, leaves: Size) {
+  expect @say("hint").starts_with("Try ")
+  @follow_hints()
+  expect @game.outcome() == :won and @game.harvest() >= leaves
+}
+
+test "hints carry on after one of their own swipes is made out of turn" {
+  set_time_limit(120s)
+  (number, first, goal) = each((5, "h5 n", 26), (14, "f6 ne", 32))
+  var session = Session(number, :tangle)
+  _ = session.say(first)
+  session.expect_hints_to_land(goal)
+}
+
+test "a hint still says to undo a swipe that leaves no way to win" {
+  set_time_limit(120s)
+  var session = Session(5, :tangle)
+  expect session.say("hint") == "Try b5 e."
+  expect session.say_all(["b5 n", "hint"]) == "I can't see a way to win from here. Try undo."
+}
+
+test "after harder, hints carry on from one of their own swipes that's made out of turn" {
+  set_time_limit(120s)
+  var session = Session(5)
+  expect session.say_all(["d4 n", "k4 n", "o4 ne", "harder"])
+    .starts_with("Go again, for 17 leaves this time.\n")
+  _ = session.say("o4 ne")
+  session.expect_hints_to_land(17)
+}
+
+test "after harder, hints carry on from their first cut made from the other end, or their last" {
+  set_time_limit(120s)
+  var session = Session(6, :tangle)
+  expect session.say_all(["o4 ne", "g1 n", "h7 n", "d4 nw", "harder"])
+    .starts_with("Go again, for 27 leaves this time.\n")
+  for first in ["s8 sw", "d4 nw"] {
+    _ = session.say_all(["restart", first])
+    session.expect_hints_to_land(27)
+  }
+}
+
 type Action = swipe(u8, u8, claws.Direction) | undo | restart | junk(List<u8>)
 
 test "whatever is typed, the printed leaves add up to the starting number" (actions: List<Action>) {
