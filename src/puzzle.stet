@@ -4,7 +4,9 @@ import ./claws { Swipe }
 import ./game { Game }
 import ./greed { best_greedy_harvest }
 import ./growth { Scale, grow }
-import ./rules { after_swipe, after_swipes, can_make, is_solution, leads_to, leaves_landed }
+import ./rules {
+  after_swipe, after_swipes, can_finish_with, can_make, is_solution, leads_to, leaves_landed,
+}
 import ./solver { cutting_swipes, play_best, wide_beam }
 
 pub type Number = Int where it >= 1
@@ -137,6 +139,12 @@ pub fn Puzzle.hint(self, game: Game) -> Swipe? {
     } else {
       game.outcome() == :won
     }
+  }
+
+  // If some of the hinted swipes would win from here, there's a hint, and after it they still
+  // would. So there's always another, until the player has won.
+  claim if game.outcome() == :playing and can_finish_with(@start, game.swipes, @solution) {
+    result is some(swipe) and can_finish_with(@start, game.swipes + [swipe], @solution)
   }
 
   made = game.swipes.size

@@ -157,6 +157,16 @@ pub spec fn is_solution(start: Game, swipes: [Swipe]) -> Bool {
   can_make(start, swipes) and leaves_landed(end) >= start.goal and is_every_nest_aloft(end)
 }
 
+// The run is some of these swipes, in any order, with each made once at most.
+pub spec fn is_drawn_from(run: [Swipe], swipes: [Swipe]) -> Bool {
+  every swipe: Swipe { run.count_of(swipe) <= swipes.count_of(swipe) }
+}
+
+// After the swipes that have been made, the game is won, or some of the known ones would win it.
+pub spec fn can_finish_with(start: Game, made: [Swipe], known: [Swipe]) -> Bool {
+  any run: [Swipe] { is_drawn_from(run, known) and is_solution(start, made + run) }
+}
+
 // The starting number of leaves, the size, the goal and the limit are the same.
 spec fn has_same_terms(a: Game, b: Game) -> Bool {
   a.thicket.leaves_grown == b.thicket.leaves_grown
