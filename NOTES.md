@@ -18,6 +18,7 @@
 12. What I'm told has lodged or fallen is exactly what did.
 13. When `harder` raises the goal, the swipes that just won no longer win.
 14. `harder` never changes the branches, the leaves, the nests or the number of swipes that I begin with.
+15. If some of the hinted swipes, in any order and each made once at most, would win from where I am, then `hint` gives me a swipe, and following the hints from there wins.
 
 ## Other rules
 - A claw shreds the wood in each square that it crosses, including both branches of a crossing. It cuts a leaf or a nest loose, and leaves it whole. It passes over a trunk.
@@ -37,7 +38,7 @@
 - When a tangle's swipes run out, and all those not taken back were greedy, "You took the most you could each time…" comes just above "You're out of swipes…", wherever that's shown.
 - Each of tangles 1 to 50 appears within ten seconds.
 - The first swipe that would land the most leaves always drops a nest.
-- A player who follows the hints from the start always wins. After any other swipe a hint has to search, and can miss a way to win.
+- The hinted swipes are those that the hints give from the start, at the present goal, and they always win. After any other swipe, a hint begins the shortest run of them that wins. If none does, it has to search, and can miss a way to win.
 - After a win, `harder` begins the same thicket or tangle again, with nothing to undo, and a goal of one leaf more than that win landed. It replies "Go again, for 14 leaves this time.", a blank line, and what `restart` would show.
 - The raised goal counts for the line under the picture, winning, running out of swipes and hints. `restart` and `undo` keep it. `next`, `thicket N` and `tangle N` begin with the usual goal, even for the number being played.
 - Unless the game as it stands is won, `harder` replies "Win this one first." If it finds no way to meet the new goal, it replies "I can't see a way to land more leaves than that. Type next for more." Neither changes anything. With more words after it, it's a mistyped line.

@@ -8,6 +8,7 @@ import ./rules {
   after_swipe, after_swipes, can_finish_with, can_make, is_solution, leads_to, leaves_landed,
 }
 import ./solver { cutting_swipes, play_best, wide_beam }
+import ./variations { arrangements }
 
 pub type Number = Int where it >= 1
 
@@ -121,7 +122,7 @@ pub fn Puzzle.harder(self, win: Game) -> Puzzle? {
   Puzzle { ..self, start, solution: best.swipes }
 }
 
-// Returns the next swipe of a way to win, or none if the search can't find one.
+// Returns the next swipe of a way to win, or none if it can't find one.
 pub fn Puzzle.hint(self, game: Game) -> Swipe? {
   proved require leads_to(@start, game)
 
@@ -148,10 +149,32 @@ pub fn Puzzle.hint(self, game: Game) -> Swipe? {
   }
 
   made = game.swipes.size
-  if game.swipes == @solution.first_items(made) { return @solution.get(made) }
+  if game.swipes == @solution.first_items(made) {
+    proof finishes_after_first(@start, game.swipes, @solution[made..], @solution)
+    return @solution.get(made)
+  }
+
+  // The hinted swipes come before the search, which could lead to where they no longer win. The
+  // shortest run of them wastes no swipe.
+  runs = arrangements(@solution).filter(run => wins(@start, copy game.swipes + run))
+  if runs.min_by(run => run.size) is some(shortest) {
+    proof finishes_after_first(@start, game.swipes, shortest, @solution)
+    return shortest.first()
+  }
 
   best = play_best(game)
   if best.outcome() == :won { best.swipes.get(made) } else { none }
+}
+
+// After the first swipe of a winning run, the rest of it still wins.
+proof fn finishes_after_first(start: Game, made: [Swipe], run: [Swipe], known: [Swipe]) {
+  require rules.is_drawn_from(run, known) and is_solution(start, made + run)
+  claim if run.first() is some(first) { can_finish_with(start, made + [first], known) }
+
+  if run.first() is some(first) {
+    prove made + [first] + run[1..] == made + run
+    prove rules.is_drawn_from(run[1..], known)
+  }
 }
 
 // Says whether every first swipe that lands the most leaves also drops a nest.

@@ -502,6 +502,14 @@ test "hints carry on after one of their own swipes is made out of turn" {
   session.expect_hints_to_land(goal)
 }
 
+test "hints leave out those of their swipes that are no longer needed" {
+  set_time_limit(120s)
+  var session = Session(15)
+  _ = session.say("c3 n")
+  session.follow_hints()
+  expect session.game.outcome() == :won and session.game.swipes_left() == 1
+}
+
 test "a hint still says to undo a swipe that leaves no way to win" {
   set_time_limit(120s)
   var session = Session(5, :tangle)

@@ -1,0 +1,20 @@
+import ./sketch { at }
+
+fn upward(starts: [Str]) -> List<Swipe> {
+  starts.map(start => Swipe { start: at(start), direction: :n })
+}
+
+fn starts_of(runs: [List<Swipe>]) -> List<Text> {
+  runs.map(run => run.map(swipe => "{swipe.start}").join(" "))
+}
+
+test "an arrangement is some of the swipes, in any order" {
+  expect starts_of(arrangements([])) == [""]
+  expect starts_of(arrangements(upward(["a1", "b1"]))) == ["", "a1", "a1 b1", "b1", "b1 a1"]
+  expect Set.of(arrangements(upward(["a1", "b1", "c1", "d1"]))).size == 1 + 4 + 12 + 24 + 24
+}
+
+test "a swipe that's listed twice can be made twice, but no more" {
+  runs = starts_of(arrangements(upward(["a1", "b1", "a1"])))
+  expect runs.has("b1 a1 a1") and not runs.has("a1 a1 a1") and not runs.has("b1 b1")
+}
