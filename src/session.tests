@@ -537,6 +537,14 @@ test "after harder, hints carry on from their first cut made from the other end,
   }
 }
 
+test "harder raises the goal if changing one swipe would meet it" {
+  set_time_limit(120s)
+  var session = Session(9)
+  expect session.say_all(["h8 se", "u2 n", "t8 ne", "a6 se", "harder"])
+    .starts_with("Go again, for 30 leaves this time.\n")
+  session.expect_hints_to_land(30)
+}
+
 type Action = swipe(u8, u8, claws.Direction) | undo | restart | junk(List<u8>)
 
 test "whatever is typed, the printed leaves add up to the starting number" (actions: List<Action>) {
