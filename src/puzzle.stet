@@ -114,6 +114,12 @@ pub fn Puzzle.harder(self, win: Game) -> Puzzle? {
     not is_solution(harder.start, win.swipes) and can_make(harder.start, win.swipes)
   }
 
+  // It's never refused if the swipes that just won, with one of them changed, would meet the goal.
+  spec raised = Game(@start.thicket, win.harvest() + 1, @start.swipe_limit)
+  claim every run: [Swipe] {
+    if rules.is_one_change_from(run, win.swipes) and is_solution(raised, run) { result is not none }
+  }
+
   start = Game(@start.thicket, win.harvest() + 1, @start.swipe_limit)
   var best = play_best(start)
   if best.outcome() != :won { best = play_best(start, wide_beam) }

@@ -167,6 +167,14 @@ pub spec fn can_finish_with(start: Game, made: [Swipe], known: [Swipe]) -> Bool 
   any run: [Swipe] { is_drawn_from(run, known) and is_solution(start, made + run) }
 }
 
+// The run is these swipes, with one at most changed for any other. It may stop short, since a game
+// ends as soon as it's won.
+pub spec fn is_one_change_from(run: [Swipe], swipes: [Swipe]) -> Bool {
+  run.size <= swipes.size and any changed in 0..swipes.size {
+    every made, swipe in run { made == changed or swipe == swipes[made] }
+  }
+}
+
 // The starting number of leaves, the size, the goal and the limit are the same.
 spec fn has_same_terms(a: Game, b: Game) -> Bool {
   a.thicket.leaves_grown == b.thicket.leaves_grown
