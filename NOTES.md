@@ -1,7 +1,7 @@
 # Notes
 
 ## Open questions about the spec
-- What should `harder` do when one more leaf can't be landed? The ticket has it raise the goal after any win, but no two swipes land 16 leaves in thicket 1, and a win in thicket 2 can take all 11. That goal would break rules 5 and 11, so for now `harder` refuses unless it finds a way to win. Trying every way would take far too long in a large thicket, so it can refuse a goal that could be met.
+None.
 
 ## Rules that must always hold
 1. A piece falls only when it has no remaining connection or support.
@@ -19,6 +19,7 @@
 13. When `harder` raises the goal, the swipes that just won no longer win.
 14. `harder` never changes the branches, the leaves, the nests or the number of swipes that I begin with.
 15. If some of the hinted swipes, in any order and each made once at most, would win from where I am, then `hint` gives me a swipe, and following the hints from there wins.
+16. `harder` raises the goal if the swipes that just won, with any one of them changed for another, would win at the new goal.
 
 ## Other rules
 - A claw shreds the wood in each square that it crosses, including both branches of a crossing. It cuts a leaf or a nest loose, and leaves it whole. It passes over a trunk.
@@ -41,7 +42,7 @@
 - The hinted swipes are those that the hints give from the start, at the present goal, and they always win. After any other swipe, a hint begins the shortest run of them that wins. If none does, it has to search, and can miss a way to win.
 - After a win, `harder` begins the same thicket or tangle again, with nothing to undo, and a goal of one leaf more than that win landed. It replies "Go again, for 14 leaves this time.", a blank line, and what `restart` would show.
 - The raised goal counts for the line under the picture, winning, running out of swipes and hints. `restart` and `undo` keep it. `next`, `thicket N` and `tangle N` begin with the usual goal, even for the number being played.
-- Unless the game as it stands is won, `harder` replies "Win this one first." If it finds no way to meet the new goal, it replies "I can't see a way to land more leaves than that. Type next for more." Neither changes anything. With more words after it, it's a mistyped line.
+- Unless the game as it stands is won, `harder` replies "Win this one first." If it finds no way to meet the new goal, even after a win at the usual one, it replies "I can't see a way to land more leaves than that. Type next for more." Neither changes anything. With more words after it, it's a mistyped line.
 - `tangle N` and `thicket N` begin that one afresh at any time, and leave nothing to undo. N is read as on the command line, from 1 to 9223372036854775807, so `+2` and `02` are 2. Anything else after either word gets "Give a number from 1 up, such as tangle 3.", and changes nothing.
 - `next` and `restart` stay in the series being played. After the last number, `next` says "This is the last thicket." or "This is the last tangle."
 - `next` works whether or not the thicket is won. Nothing is saved between runs.

@@ -8,7 +8,7 @@ import ./rules {
   after_swipe, after_swipes, can_finish_with, can_make, is_solution, leads_to, leaves_landed,
 }
 import ./solver { cutting_swipes, play_best, wide_beam }
-import ./variations { arrangements }
+import ./variations { arrangements, single_changes }
 
 pub type Number = Int where it >= 1
 
@@ -97,7 +97,7 @@ pub fn Puzzle.new(number: Number, series: Series = :thicket) -> Puzzle {
 }
 
 // Returns this puzzle with a goal of one leaf more than the win landed. Every puzzle has to be
-// winnable, so it returns none if the search can't find a way to land that many.
+// winnable, so it returns none if it can't find a way to land that many.
 pub fn Puzzle.harder(self, win: Game) -> Puzzle? {
   proved require leads_to(@start, win) and win.outcome() == :won
 
@@ -121,11 +121,32 @@ pub fn Puzzle.harder(self, win: Game) -> Puzzle? {
   }
 
   start = Game(@start.thicket, win.harvest() + 1, @start.swipe_limit)
-  var best = play_best(start)
-  if best.outcome() != :won { best = play_best(start, wide_beam) }
-  if not wins(start, best.swipes) { return none }
+  var solution = play_best(start).swipes
+  if not wins(start, solution) { solution = play_best(start, wide_beam).swipes }
+  if not wins(start, solution) { solution = try win_by_one_change(start, win.swipes) }
 
-  Puzzle { ..self, start, solution: best.swipes }
+  Puzzle { ..self, start, solution }
+}
+
+// Returns a way to win that's these swipes with one of them changed, or none if there's none.
+fn win_by_one_change(start: Game, swipes: [Swipe]) -> List<Swipe>? {
+  claim if result is some(run) { is_solution(start, run) }
+  claim every run: [Swipe] {
+    if rules.is_one_change_from(run, swipes) and is_solution(start, run) { result is not none }
+  }
+
+  changes = single_changes(swipes, start.thicket)
+  for tried, changed in changes {
+    invariant every done in changes[..tried] {
+      every run: [Swipe] {
+        if run.is_prefix_of(done) { not is_solution(start, run) }
+      }
+    }
+
+    if swipes_to_win(start, changed) is some(count) { return changed[..count] }
+  }
+
+  none
 }
 
 // Returns the next swipe of a way to win, or none if it can't find one.
@@ -215,14 +236,23 @@ pub fn wins(start: Game, swipes: [Swipe]) -> Bool {
   claim result == is_solution(start, swipes)
   claim if result { swipes.size <= start.swipes_left() }
 
+  swipes_to_win(start, swipes) == swipes.size
+}
+
+// Makes these swipes until the game ends, and returns how many it took, or none if it isn't won.
+fn swipes_to_win(start: Game, swipes: [Swipe]) -> Size? {
+  claim if result is some(count) { count <= swipes.size }
+  claim every count in 0..=swipes.size { (result == count) == is_solution(start, swipes[..count]) }
+
   var game = start
   for made, swipe in swipes {
     invariant can_make(start, swipes[..made])
     invariant game.thicket.parts == after_swipes(start.thicket.parts, swipes[..made])
 
-    if game.outcome() != :playing or not game.thicket.has(swipe.start) { return false }
+    if game.outcome() == :won { return made }
+    if game.outcome() != :playing or not game.thicket.has(swipe.start) { return none }
     game = game.after(swipe)
   }
 
-  game.outcome() == :won
+  if game.outcome() == :won { swipes.size } else { none }
 }

@@ -125,6 +125,20 @@ test "the check of a solution rejects each way of not winning" {
   expect not wins(start, [swipe("c5", :s)])  // This begins above the thicket.
 }
 
+test "a changed swipe can win before the rest are made, even if they'd drop a nest" {
+  start = Game(sketch(9, 4, ["e3 trunk", "e3 llll*", "b3 u*", "e3 rrrr*", "h3 u@"]), 2, 2)
+  (idle, reckless) = (swipe("a1", :s), swipe("g3", :n))
+  run = win_by_one_change(start, [idle, reckless]) else panic("it found no way")
+  expect run.size == 1 and wins(start, run)
+}
+
+test "one changed swipe doesn't win if it would take two" {
+  start = Game(sketch(17, 4, ["a3 trunk", "a3 rr*", "q3 trunk", "q3 ll*"]), 2, 2)
+  (left, idle) = (swipe("c3", :n), swipe("a1", :s))
+  expect win_by_one_change(start, [left, idle]) is not none
+  expect win_by_one_change(start, [idle, idle]) is none
+}
+
 fn Puzzle.played(self, swipes: [Swipe]) -> Game {
   var game = @start
   for swipe in swipes { game = game.after(swipe) }

@@ -1,7 +1,9 @@
 // Lists the runs of swipes that are close to a known one. There are few enough to try them all, so
 // a win among them needn't be left to the solver, which could miss it.
-import ./claws { Swipe }
-import ./rules { is_drawn_from }
+import ./claws { Direction, Swipe }
+import ./rules { is_drawn_from, is_one_change_from, starts_inside }
+import ./squares { Square }
+import ./thicket { Thicket }
 
 // Lists every run of some of these swipes, in any order, with each made once at most.
 pub fn arrangements(swipes: [Swipe]) -> List<List<Swipe>> {
@@ -31,4 +33,81 @@ spec fn has_all_begun_by(runs: [List<Swipe>], swipes: [Swipe], firsts: [Swipe]) 
   every run: [Swipe] {
     if is_drawn_from(run, swipes) and (run.size == 0 or firsts.has(run[0])) { runs.has(run) }
   }
+}
+
+// Lists every way to change one of these swipes for another.
+pub fn single_changes(swipes: [Swipe], thicket: Thicket) -> List<List<Swipe>> {
+  claim every run: [Swipe] {
+    if is_one_change_from(run, swipes) and every swipe in run { starts_inside(swipe, thicket) } {
+      any changed in result { run.is_prefix_of(changed) }
+    }
+  }
+
+  others = all_swipes(thicket)
+  var runs = List<List<Swipe>>()
+  for index in 0..swipes.size {
+    invariant has_changes_before(runs, swipes, index, others)
+
+    runs.append(others.map(other => swipes[..index] + [other] + swipes[index + 1..]))
+  }
+
+  prove others.has(Swipe { start: Square { column: 1, row: 1 }, direction: :n })
+  prove every run: [Swipe] {
+    if is_one_change_from(run, swipes) and every swipe in run { others.has(swipe) } {
+      any changed in runs { run.is_prefix_of(changed) }
+    }
+  } by {
+    begins_a_change(run, runs, swipes, others)
+  }
+
+  runs
+}
+
+spec fn has_changes_before(
+  runs: [List<Swipe>],
+  swipes: [Swipe],
+  end: Int,
+  others: [Swipe],
+) -> Bool {
+  every index in 0..swipes.size {
+    every other in others {
+      if index < end { runs.has(swipes.with_item_at(index, other)) }
+    }
+  }
+}
+
+proof fn begins_a_change(run: [Swipe], runs: [List<Swipe>], swipes: [Swipe], others: [Swipe]) {
+  require has_changes_before(runs, swipes, swipes.size, others) and others.size > 0
+  require is_one_change_from(run, swipes) and every swipe in run { others.has(swipe) }
+  claim any changed in runs { run.is_prefix_of(changed) }
+
+  prove every index in 0..swipes.size {
+    if every made, swipe in run { made == index or swipe == swipes[made] } {
+      any changed in runs { run.is_prefix_of(changed) }
+    }
+  } by {
+    other = run.get(index) else others[0]
+    prove runs.has(swipes.with_item_at(index, other))
+    prove run.is_prefix_of(swipes.with_item_at(index, other))
+  }
+}
+
+// Unlike the solver's list, this has the swipes that cut nothing. Sparing a branch can be what
+// wins.
+fn all_swipes(thicket: Thicket) -> List<Swipe> {
+  claim every swipe: Swipe {
+    if starts_inside(swipe, thicket) { result.has(swipe) }
+  }
+
+  var swipes = List<Swipe>()
+  for row in 1..=thicket.height {
+    for column in 1..=thicket.width {
+      swipes.append(Direction.all.map(direction => Swipe {
+        start: Square { column, row },
+        direction,
+      }))
+    }
+  }
+
+  swipes
 }

@@ -18,3 +18,10 @@ test "a swipe that's listed twice can be made twice, but no more" {
   runs = starts_of(arrangements(upward(["a1", "b1", "a1"])))
   expect runs.has("b1 a1 a1") and not runs.has("a1 a1 a1") and not runs.has("b1 b1")
 }
+
+test "a single change puts any swipe in the thicket in place of any one swipe" {
+  runs = single_changes(upward(["a1", "b1"]), Thicket.new(3, 2))
+  expect runs.size == 2 * (3 * 2 * 8)
+  expect runs.has(upward(["c2", "b1"])) and runs.has(upward(["a1", "c2"]))
+  expect not runs.has(upward(["b1", "a1"])) and not runs.has(upward(["d1", "b1"]))
+}
