@@ -381,6 +381,7 @@ fn Session.say_all(edit self, lines: [Str]) -> Text {
 }
 
 const win_line = "Lunch is served, and every nest is safe. You win! Type next for more."
+const refusal = "I can't see a way to land more leaves than that. Type next for more."
 
 test "harder begins the same thicket again for one more leaf, with nothing to undo" {
   var session = Session(1)
@@ -477,8 +478,7 @@ test "harder leaves the win as it is if no more leaves can be landed" {
   var session = Session(number, series)
   session.follow_hints()
   won = session
-  expect session.say("harder")
-    == "I can't see a way to land more leaves than that. Type next for more."
+  expect session.say("harder") == refusal
   expect session == won and won.game.harvest() == most
 }
 
@@ -543,6 +543,35 @@ test "harder raises the goal if changing one swipe would meet it" {
   expect session.say_all(["h8 se", "u2 n", "t8 ne", "a6 se", "harder"])
     .starts_with("Go again, for 30 leaves this time.\n")
   session.expect_hints_to_land(30)
+}
+
+test "harder raises the goal if a win that was taken back landed more" {
+  set_time_limit(120s)
+  var session = Session(13, :tangle)
+  expect session.say_all(["h8 se", "d8 sw", "r5 e", "n7 n"]).ends_with(win_line)
+  expect session.game.harvest() == 38
+
+  way_back: List<Str> = each(["restart"], ["undo", "undo", "undo", "undo"])
+  _ = session.say_all(way_back)
+  expect session.say_all(["r5 e", "d3 n", "d7 n", "j4 ne"]).ends_with(win_line)
+  expect session.say("harder").starts_with("Go again, for 38 leaves this time.\n")
+  session.expect_hints_to_land(38)
+}
+
+test "a harvest that dropped a nest is no earlier win" {
+  var session = Session(1)
+  expect session.say_all(["d3 n", "m5 w"]).contains("17 on the ground. Nests aloft: 0.")
+  expect session.say_all(["undo", "k2 n"]).ends_with(win_line) and session.game.harvest() == 15
+  expect session.say("harder") == refusal
+  expect session.say_all(["restart", "d3 n", "f3 n", "harder"])
+    .starts_with("Go again, for 14 leaves this time.\n")
+}
+
+test "a win in another puzzle is no earlier win" {
+  var session = Session(1)
+  expect session.say_all(["d3 n", "k2 n"]).ends_with(win_line) and session.game.harvest() == 15
+  expect session.say_all(["tangle 1", "a1 n", "j3 n"]).ends_with(win_line)
+  expect session.game.harvest() == 13 and session.say("harder") == refusal
 }
 
 type Action = swipe(u8, u8, claws.Direction) | undo | restart | junk(List<u8>)
