@@ -192,6 +192,14 @@ pub spec fn leads_to(start: Game, game: Game) -> Bool {
     and start.swipes.is_empty()
 }
 
+// A player could get this game's thicket from this start, with every nest aloft. Its goal may be
+// another, as that of a win from before the goal was raised is.
+pub spec fn is_safe_harvest(start: Game, game: Game) -> Bool {
+  can_make(start, game.swipes)
+    and game.thicket.parts == after_swipes(start.thicket.parts, game.swipes)
+    and is_every_nest_aloft(game.thicket.parts)
+}
+
 // For each first swipe that spares the nests, there's another that would land more leaves. So the
 // one that lands the most drops a nest.
 pub spec fn is_greed_punished(thicket: Thicket) -> Bool {

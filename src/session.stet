@@ -41,7 +41,8 @@ const help = """
 pub type Session {
   puzzle: Puzzle,
   game: Game,
-  past: List<Game> = [],  // the game before each of its swipes
+  past: List<Game> = [],   // the game before each of its swipes
+  best_win: Game? = none,  // the one that landed the most since this thicket or tangle was begun
 }
   // The game is always what the player's swipes have made of the puzzle.
   claim leads_to(@puzzle.start, @game)
@@ -52,6 +53,14 @@ pub type Session {
   // The player never sees anything hang in midair.
   claim rules.is_at_rest(@game.thicket.parts)
   claim every earlier in @past { rules.is_at_rest(earlier.thicket.parts) }
+  // The best win could be had again, and every win counts towards it.
+  claim if @best_win is some(best) { rules.is_safe_harvest(@puzzle.start, best) }
+  claim if @game.outcome() == :won { has_won_with(@best_win, @game.harvest()) }
+  claim every earlier in @past { earlier.outcome() == :playing }
+
+spec fn has_won_with(best_win: Game?, leaves: Int) -> Bool {
+  best_win is some(best) and best.harvest() >= leaves
+}
 
 // What a command does to the puzzle and the list of swipes, which between them fix the rest.
 spec fn is_carried_out(command: Command, before: Session, after: Session) -> Bool {
@@ -78,6 +87,7 @@ spec fn has_begun(session: Session, series: Series, number: Int) -> Bool {
     and session.puzzle.number == number
     and session.game.goal == session.puzzle.usual_goal
     and session.game.swipes.size == 0
+    and session.best_win is none
 }
 
 pub fn Session.new(number: Number, series: Series = :thicket) -> Session {
@@ -106,6 +116,18 @@ pub fn Session.answer(edit self, line: [u8]) -> Text? {
     is_carried_out(command, old self, self) and (result is none) == (command == :quit)
   }
 
+  // A win is remembered until a thicket or tangle is begun afresh.
+  claim if commands.parse(line, old @game.thicket) returns command and old @best_win is some(best) {
+    command is :next | :begin(_, _) or has_won_with(@best_win, best.harvest())
+  }
+
+  // If an earlier win landed more leaves than this one, harder raises the goal.
+  claim if commands.parse(line, old @game.thicket) returns :harder
+      and old @game.outcome() == :won
+      and has_won_with(old @best_win, old @game.harvest() + 1) {
+    @game.goal == old @game.harvest() + 1
+  }
+
   command = commands.parse(line, @game.thicket) catch mistake { return mistake.message }
   match command {
     :swipe(swipe) => @swipe(swipe)
@@ -131,6 +153,9 @@ fn Session.swipe(edit self, swipe: Swipe) -> Text {
   before = @game
   @game = before.after(swipe)
   @past.push(before)
+  is_best = not (@best_win is some(best) and best.harvest() >= @game.harvest())
+  if @game.outcome() == :won and is_best { @best_win = @game }
+
   falls = describe_falls(before.thicket, @game.thicket)
   "{describe_swipe(swipe, before, @game)}\n{falls}\n{@view()}"
 }
@@ -158,7 +183,7 @@ fn Session.harder(edit self) -> Text {
 
   harder = @puzzle.harder(@game)
     else return "I can't see a way to land more leaves than that. Type next for more."
-  self = Session { game: harder.start, puzzle: harder }
+  self = Session { game: harder.start, puzzle: harder, best_win: @best_win }
   "Go again, for {leaves(@game.goal)} this time.\n\n{@view()}"
 }
 
