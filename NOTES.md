@@ -20,6 +20,7 @@ None.
 14. `harder` never changes the branches, the leaves, the nests or the number of swipes that I begin with.
 15. If some of the hinted swipes, in any order and each made once at most, would win from where I am, then `hint` gives me a swipe, and following the hints from there wins.
 16. `harder` raises the goal if the swipes that just won, with any one of them changed for another, would win at the new goal.
+17. `harder` raises the goal if an earlier win landed more leaves than this one.
 
 ## Other rules
 - A claw shreds the wood in each square that it crosses, including both branches of a crossing. It cuts a leaf or a nest loose, and leaves it whole. It passes over a trunk.
@@ -41,6 +42,7 @@ None.
 - The first swipe that would land the most leaves always drops a nest.
 - The hinted swipes are those that the hints give from the start, at the present goal, and they always win. After any other swipe, a hint begins the shortest run of them that wins. If none does, it has to search, and can miss a way to win.
 - After a win, `harder` begins the same thicket or tangle again, with nothing to undo, and a goal of one leaf more than that win landed. It replies "Go again, for 14 leaves this time.", a blank line, and what `restart` would show.
+- An earlier win is any since this thicket or tangle was begun, even before an `undo`, `restart` or `harder`. `next`, `thicket N` and `tangle N` forget them. However many leaves one landed, the new goal is one more than the win as it stands.
 - The raised goal counts for the line under the picture, winning, running out of swipes and hints. `restart` and `undo` keep it. `next`, `thicket N` and `tangle N` begin with the usual goal, even for the number being played.
 - Unless the game as it stands is won, `harder` replies "Win this one first." If it finds no way to meet the new goal, even after a win at the usual one, it replies "I can't see a way to land more leaves than that. Type next for more." Neither changes anything. With more words after it, it's a mistyped line.
 - `tangle N` and `thicket N` begin that one afresh at any time, and leave nothing to undo. N is read as on the command line, from 1 to 9223372036854775807, so `+2` and `02` are 2. Anything else after either word gets "Give a number from 1 up, such as tangle 3.", and changes nothing.

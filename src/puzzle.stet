@@ -98,8 +98,9 @@ pub fn Puzzle.new(number: Number, series: Series = :thicket) -> Puzzle {
 
 // Returns this puzzle with a goal of one leaf more than the win landed. Every puzzle has to be
 // winnable, so it returns none if it can't find a way to land that many.
-pub fn Puzzle.harder(self, win: Game) -> Puzzle? {
+pub fn Puzzle.harder(self, win: Game, best_win: Game? = none) -> Puzzle? {
   proved require leads_to(@start, win) and win.outcome() == :won
+  proved require if best_win is some(best) { rules.is_safe_harvest(@start, best) }
 
   // The goal goes up by one leaf from the win, and nothing else about the start changes.
   claim if result is some(harder) {
@@ -120,9 +121,15 @@ pub fn Puzzle.harder(self, win: Game) -> Puzzle? {
     if rules.is_one_change_from(run, win.swipes) and is_solution(raised, run) { result is not none }
   }
 
+  // Nor is it refused if an earlier win landed more.
+  claim if best_win is some(best) and best.harvest() > win.harvest() { result is not none }
+
+  // The solution is what the hints give. The searches come first, so that the hints for a goal
+  // depend on how the player came to it only where the searches fail.
   start = Game(@start.thicket, win.harvest() + 1, @start.swipe_limit)
   var solution = play_best(start).swipes
   if not wins(start, solution) { solution = play_best(start, wide_beam).swipes }
+  if not wins(start, solution) and best_win is some(best) { solution = best.swipes }
   if not wins(start, solution) { solution = try win_by_one_change(start, win.swipes) }
 
   Puzzle { ..self, start, solution }

@@ -558,6 +558,23 @@ test "harder raises the goal if a win that was taken back landed more" {
   session.expect_hints_to_land(38)
 }
 
+test "the best win is kept through a lesser one, undo, restart and harder" {
+  var session = Session(1)
+  _ = session.say_all(["d3 n", "k2 n"])
+  best = session.game
+  for line in ["undo", "m5 w", "undo", "f3 n", "harder", "d3 n", "j1 n", "restart"] {
+    _ = session.say(line)
+    expect session.best_win == best
+  }
+}
+
+test "next and a number forget the earlier wins" {
+  (line, number) = each(("next", 2), ("thicket 1", 1))
+  var session = Session(1)
+  _ = session.say_all(["d3 n", "k2 n", line])
+  expect session == Session(number)
+}
+
 test "a harvest that dropped a nest is no earlier win" {
   var session = Session(1)
   expect session.say_all(["d3 n", "m5 w"]).contains("17 on the ground. Nests aloft: 0.")
