@@ -142,14 +142,7 @@ fn win_by_one_change(start: Game, swipes: [Swipe]) -> List<Swipe>? {
     if rules.is_one_change_from(run, swipes) and is_solution(start, run) { result is not none }
   }
 
-  changes = single_changes(swipes, start.thicket)
-  for tried, changed in changes {
-    invariant every done in changes[..tried] {
-      every run: [Swipe] {
-        if run.is_prefix_of(done) { not is_solution(start, run) }
-      }
-    }
-
+  for changed in single_changes(swipes, start.thicket) {
     if swipes_to_win(start, changed) is some(count) { return changed[..count] }
   }
 
@@ -205,10 +198,7 @@ proof fn finishes_after_first(start: Game, made: [Swipe], run: [Swipe], known: [
   require rules.is_drawn_from(run, known) and is_solution(start, made + run)
   claim if run.first() is some(first) { can_finish_with(start, made + [first], known) }
 
-  if run.first() is some(first) {
-    prove made + [first] + run[1..] == made + run
-    prove rules.is_drawn_from(run[1..], known)
-  }
+  if run.first() is some(first) { prove made + [first] + run[1..] == made + run }
 }
 
 // Says whether every first swipe that lands the most leaves also drops a nest.

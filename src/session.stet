@@ -56,6 +56,7 @@ pub type Session {
   // The best win could be had again, and every win counts towards it.
   claim if @best_win is some(best) { rules.is_safe_harvest(@puzzle.start, best) }
   claim if @game.outcome() == :won { has_won_with(@best_win, @game.harvest()) }
+  // Undo never goes back to a win, so only a swipe can make one.
   claim every earlier in @past { earlier.outcome() == :playing }
 
 spec fn has_won_with(best_win: Game?, leaves: Int) -> Bool {

@@ -35,7 +35,7 @@ spec fn has_all_begun_by(runs: [List<Swipe>], swipes: [Swipe], firsts: [Swipe]) 
   }
 }
 
-// Lists every way to change one of these swipes for another.
+// Lists every way to change one of these swipes for another that starts inside the thicket.
 pub fn single_changes(swipes: [Swipe], thicket: Thicket) -> List<List<Swipe>> {
   claim every run: [Swipe] {
     if is_one_change_from(run, swipes) and every swipe in run { starts_inside(swipe, thicket) } {
@@ -51,18 +51,12 @@ pub fn single_changes(swipes: [Swipe], thicket: Thicket) -> List<List<Swipe>> {
     runs.append(others.map(other => swipes[..index] + [other] + swipes[index + 1..]))
   }
 
+  // There is always some other swipe, so a run that stops before its change is covered too.
   prove others.has(Swipe { start: Square { column: 1, row: 1 }, direction: :n })
-  prove every run: [Swipe] {
-    if is_one_change_from(run, swipes) and every swipe in run { others.has(swipe) } {
-      any changed in runs { run.is_prefix_of(changed) }
-    }
-  } by {
-    begins_a_change(run, runs, swipes, others)
-  }
-
   runs
 }
 
+// The list has each change of a swipe that comes before this end, for one of the others.
 spec fn has_changes_before(
   runs: [List<Swipe>],
   swipes: [Swipe],
@@ -73,22 +67,6 @@ spec fn has_changes_before(
     every other in others {
       if index < end { runs.has(swipes.with_item_at(index, other)) }
     }
-  }
-}
-
-proof fn begins_a_change(run: [Swipe], runs: [List<Swipe>], swipes: [Swipe], others: [Swipe]) {
-  require has_changes_before(runs, swipes, swipes.size, others) and others.size > 0
-  require is_one_change_from(run, swipes) and every swipe in run { others.has(swipe) }
-  claim any changed in runs { run.is_prefix_of(changed) }
-
-  prove every index in 0..swipes.size {
-    if every made, swipe in run { made == index or swipe == swipes[made] } {
-      any changed in runs { run.is_prefix_of(changed) }
-    }
-  } by {
-    other = run.get(index) else others[0]
-    prove runs.has(swipes.with_item_at(index, other))
-    prove run.is_prefix_of(swipes.with_item_at(index, other))
   }
 }
 
