@@ -42,3 +42,11 @@ expect_text "Try "
 
 printf 't3 n\nl3 ne\nt7 n\nf5 ne\nharder\n' | "$PROGRAM" 6 > out
 expect_text "I can't see a way to land more leaves than that."
+
+# Where the wide search fails, harder falls back on one changed swipe, or on an earlier win.
+printf 'h8 se\nu2 n\nt8 ne\na6 se\nharder\n' | "$PROGRAM" 9 > out
+expect_text "Go again, for 30 leaves this time."
+
+printf 'h8 se\nd8 sw\nr5 e\nn7 n\nrestart\nr5 e\nd3 n\nd7 n\nj4 ne\nharder\n' |
+  "$PROGRAM" --tangle 13 > out
+expect_text "Go again, for 38 leaves this time."
