@@ -25,7 +25,16 @@ least a leaf short, so you need a plan.
 
 Once you've won, `harder` lets you go again for one leaf more than you landed. It first looks for a
 way to do that, which can take about six seconds in a large thicket. If it can't find one, it says
-so and leaves your win as it is.
+so and leaves your win as it is. In many tangles, it finds none even after a win at the usual goal.
+
+Neither `hint` nor `harder` tries every way to win.
+- `hint` always finds a way that's made of the *hinted swipes*, which are those that it gives from
+  the start at the present goal. That's any of them, in any order, with each made once at most. If
+  you'd need some other swipe, it can tell you to undo when you could still win.
+- `harder` always finds a way that's your win with one swipe changed, or an *earlier win* that
+  landed more. That's any since you began this thicket or tangle, even before an `undo`, `restart`
+  or `harder`. It can miss any other way, as it does after `r5 e`, `d3 n`, `d7 n` and `j4 ne` in a
+  fresh tangle 13, where 38 leaves can be landed.
 
 ## Playing
 Build it with `stet build`, and run it in a terminal that shows UTF-8.
@@ -72,13 +81,15 @@ count, hint or message in the reply, are only tested.
 - While the game is on, typing a swipe makes just that swipe. `undo` takes back one, and `restart`
   takes back all. `aim`, `hint`, `look`, `help` and a mistyped line change nothing.
 - `next` begins the next in the same series, and `tangle N` or `thicket N` begins that one. Each
-  starts with the usual goal and nothing to undo.
+  starts with the usual goal, nothing to undo and no earlier win.
 - `harder` either changes nothing or, only after a win, begins again with a goal of one leaf more
   than you landed. The branches, leaves, nests and number of swipes are as they began, and there's
   nothing to undo. The swipes that just won no longer win. `undo` and `restart` keep the new goal.
+- `harder` does raise the goal if the swipes that just won, with any one of them changed, would win
+  at the new goal, or if an earlier win landed more leaves than this one.
 - After the swipe that a hint gives, the thicket can still be won. If you follow the hints from the
-  start, there's always another until you've won. After a swipe of your own, a hint can say that it
-  sees no way to win when there is one.
+  start, there's always another until you've won. The same goes for any position that some of the
+  hinted swipes would win, in any order and each made once at most.
 - A tangle's usual goal is one leaf more than the most that greedy swipes can land within the limit.
   So greedy swipes alone never win it, however ties are broken, even after `harder`.
 - The game works out exactly whether all your swipes were greedy. When it advises you to settle for
@@ -99,9 +110,8 @@ which passes always turns up is only tested.
 **Only tested**
 - That an ordinary thicket's usual goal is 90% of the best harvest that the search finds, and that
   a number always gives the same thicket, or the same tangle.
-- That `harder` does raise the goal when one more leaf can be landed. In thickets and tangles 1 and
-  2, it's compared with trying every pair of swipes. In larger ones it can refuse a goal that could
-  be met, as it does after a win with 37 leaves in tangle 13.
+- That `hint` and `harder` find any other way to win. In thickets and tangles 1 and 2, `harder` is
+  compared with trying every pair of swipes.
 - That each of tangles 1 to 50 appears within ten seconds, by slow/tangles.sh. On one core, a large
   tangle takes under two seconds on average, and the slowest of those about five. A later one can
   take over ten.
