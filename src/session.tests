@@ -58,6 +58,13 @@ test "a second swipe reports its own leaves, and the score has them all" {
   ]
 }
 
+test "one leaf is told in the singular" {
+  var session = Session(1)
+  reply = session.say("a1 w")
+  expect reply.starts_with("Swish! You land 1 leaf.\n")
+  expect reply.ends_with("\nLand 12 more leaves in 1 swipe.")
+}
+
 test "says what has lodged, between the swish and the picture" {
   var session = Session(4)
   expect session.say("m4 ne")
@@ -130,6 +137,13 @@ test "once a nest has dropped, no more swipes are made" {
   expect session.say("{swipe_that_ends(session.game, :nest_dropped)}").contains("A nest has hit")
   lost = session.game
   expect session.say("c4 n").starts_with("A nest has hit") and session.game == lost
+}
+
+test "once the game is won, a swipe isn't made, and leaves nothing more to undo" {
+  var session = Session(1)
+  expect session.say_all(["d3 n", "k2 n", "c4 n"]) == win_line
+  reply = session.say("undo")
+  expect reply.starts_with("Thicket 1\n") and reply.ends_with("\nLand 3 more leaves in 1 swipe.")
 }
 
 test "the help explains tangles, their commands, chips and where the outer claws start" {
@@ -231,10 +245,39 @@ test "nothing comes after the last thicket" {
   expect session.say("next") == "This is the last thicket."
 }
 
+test "in the last thicket, next leaves the game as it stands" {
+  set_time_limit(120s)
+  var session = Session(Int.max_value())
+  expect session.say_all(["a1 s", "next"]) == "This is the last thicket."
+  expect session.say("look").ends_with("\nLand 28 more leaves in 3 swipes.")
+  expect session.say("undo").ends_with("\nLand 28 more leaves in 4 swipes.")
+}
+
 test "aiming shows the tracks, and costs no swipe" {
   var session = Session(1)
   expect session.say("aim c4 n").contains(" 7 [♣]━╋━━█    [♣]━┃")
   expect session == Session(1)
+}
+
+// Names the squares that a picture has in brackets, from the top row down.
+fn bracketed_squares(picture: Str) -> List<Text> {
+  var names = List<Text>()
+  for line in picture.lines() {
+    for index, symbol in line.char_list() {
+      if symbol == '[' {
+        names.push("{squares.column_letter(index / 3)}{line[..2].trim()}")
+      }
+    }
+  }
+
+  names
+}
+
+test "aim works after a win, on what's left" {
+  var session = Session(1)
+  reply = session.say_all(["d3 n", "k2 n", "aim h8 s"])
+  expect reply.starts_with("Aiming h8 s. The claws would cut what's in brackets.\n")
+  expect bracketed_squares(reply) == ["h8", "h7", "j7", "j5"]
 }
 
 // The first swipe leaves a leaf lying loose, by cutting either the leaf or the wood that it grew
@@ -372,6 +415,14 @@ test "a hint says so if it finds no way to win" {
   expect session.say("hint") == "I can't see a way to win from here. Try undo."
 }
 
+test "once a nest has dropped, a hint only says so, and next still goes on" {
+  var session = Session(1)
+  expect session.say_all(["d3 n", "m5 w", "hint"])
+    == "A nest has hit the ground. Type undo or restart."
+  reply = session.say("next")
+  expect reply.starts_with("Thicket 2\n") and reply.ends_with("\nLand 9 more leaves in 2 swipes.")
+}
+
 // Returns the reply to the last line.
 fn Session.say_all(edit self, lines: [Str]) -> Text {
   var reply = ""
@@ -413,6 +464,20 @@ test "harder counts from the leaves that landed, and not from the goal" {
   var session = Session(1)
   expect session.say_all(["d3 n", "j1 n", "harder"])
     .starts_with("Go again, for 15 leaves this time.\n")
+}
+
+test "after a win with a swipe to spare, harder gives all the swipes, and that win falls short" {
+  set_time_limit(120s)
+  var session = Session(15)
+  win = ["c3 n", "n3 n", "n6 n"]
+  expect session.say_all(win).ends_with(win_line)
+  expect session.game.harvest() == 25 and session.game.swipes_left() == 1
+
+  reply = session.say("harder")
+  expect reply.starts_with("Go again, for 26 leaves this time.\n")
+  expect reply.ends_with("\nLand 26 more leaves in 4 swipes.")
+  expect session.say_all(win).ends_with("\nLand 1 more leaf in 1 swipe.")
+  expect session.say("harder") == "Win this one first."
 }
 
 test "harder changes nothing unless the game as it stands is won" {

@@ -15,6 +15,12 @@ status=0
 [ "$status" = 2 ] || { echo "unreadable input exited with $status"; exit 1; }
 expect_text "standard input"
 
+# Every write to /dev/full fails, as on a full disk.
+status=0
+"$PROGRAM" < /dev/null > /dev/full 2> out || status=$?
+[ "$status" = 101 ] || { echo "output that couldn't be written exited with $status"; exit 1; }
+expect_text "standard output"
+
 # The largest number, and a line far longer than any command.
 { head -c 10000000 /dev/zero | tr '\0' x; printf '\nlook\n'; } | "$PROGRAM" 9223372036854775807 > out
 expect_text "Type a square and a direction"
