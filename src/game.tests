@@ -1,12 +1,7 @@
-import ./claws { Direction }
-import ./sketch { at, sketch }
+import ./sketch { at, sketch, two_boughs }
+import ./swipes { swipe }
 
-// The left bough has two leaves, and the right one has one leaf and a nest.
-fn game(goal: Size, swipe_limit: Size) -> Game {
-  Game(sketch(9, 4, ["e3 trunk", "e3 llll*", "b3 u*", "e3 rrrr*", "h3 u@"]), goal, swipe_limit)
-}
-
-fn swipe(start: Str, direction: Direction) -> Swipe { Swipe { start: at(start), direction } }
+fn game(goal: Size, swipe_limit: Size) -> Game { Game(two_boughs(), goal, swipe_limit) }
 
 test "landing enough leaves wins, even with the last swipe" {
   end = game(each(1, 2), each(1, 2)).after(swipe("c3", :n))

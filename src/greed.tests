@@ -1,33 +1,17 @@
 import random
-import ./claws { Direction }
 import ./growth { grow }
-import ./sketch { at, sketch }
-import ./squares { Square }
+import ./sketch { bough_with_nest, sketch }
+import ./swipes { every_swipe, played, swipe }
 
-// Tries every square and direction, so that it doesn't rely on the solver's list of swipes.
 pub fn all_greedy_swipes(thicket: Thicket) -> List<Swipe> {
   var safe = List<(Swipe, Int)>()
-  for row in 1..=thicket.height {
-    for column in 1..=thicket.width {
-      for direction in Direction.all {
-        swipe = Swipe { start: Square { column, row }, direction }
-        end = played(thicket, [swipe])
-        if end.on_ground(:nest) == 0 { safe.push((swipe, end.on_ground(:leaf))) }
-      }
-    }
+  for swipe in every_swipe(thicket) {
+    end = played(thicket, [swipe])
+    if end.on_ground(:nest) == 0 { safe.push((swipe, end.on_ground(:leaf))) }
   }
 
   most = safe.map(((_, leaves)) => leaves).max()
   safe.filter(((_, leaves)) => leaves == most).map(((swipe, _)) => swipe)
-}
-
-fn played(take thicket: Thicket, swipes: [Swipe]) -> Thicket {
-  for swipe in swipes {
-    thicket.cut(swipe)
-    thicket.settle()
-  }
-
-  thicket
 }
 
 // Returns the harvest of each position that so many greedy swipes can lead to.
@@ -53,7 +37,7 @@ test "the best greedy harvest is what trying every swipe finds" (seed: Int) {
 }
 
 test "a greedy swipe gives up a leaf to spare a nest" {
-  thicket = sketch(7, 4, ["a3 trunk", "a3 rrrrrr*", "b3 d*", "c3 u@", "f3 u*"])
+  thicket = bough_with_nest()
   expect best_greedy_harvest(thicket, 1) == 2
 }
 
@@ -77,16 +61,14 @@ test "a swipe is called greedy just when trying every swipe says so" (seed: Int)
 
 test "swipes that tie at no leaves are all greedy, even one that cuts nothing" {
   thicket = sketch(3, 3, ["a3 trunk", "a3 rr*"])
-  (harvest, idle) =
-    (Swipe { start: at("c3"), direction: :n }, Swipe { start: at("a1"), direction: :s })
-  chip = Swipe { start: at("b3"), direction: :n }
+  (harvest, idle, chip) = (swipe("c3", :n), swipe("a1", :s), swipe("b3", :n))
   expect are_all_greedy(thicket, [harvest, each(idle, chip), idle])
   expect not are_all_greedy(thicket, [idle, harvest])
 }
 
 test "a swipe that drops a nest isn't greedy, however many leaves it lands" {
-  thicket = sketch(7, 4, ["a3 trunk", "a3 rrrrrr*", "b3 d*", "c3 u@", "f3 u*"])
-  reckless = Swipe { start: at("b3"), direction: :n }
+  thicket = bough_with_nest()
+  reckless = swipe("b3", :n)
   expect played(thicket, [reckless]).on_ground(:leaf) == 3
   expect not are_all_greedy(thicket, [reckless])
 }

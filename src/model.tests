@@ -1,10 +1,10 @@
 // Compares swipes in real thickets with a slow model, which shares none of the rules' code. It
 // walks each claw square by square, and moves whole pieces.
 import random
-import ./claws { Direction, Swipe }
 import ./game { Game, Outcome }
 import ./growth { Scale, grow }
 import ./squares { Square }
+import ./swipes { played, random_swipe }
 import ./thicket { Kind, Place, Thicket }
 
 data Thing { kind: Kind, column: Int, row: Int, is_shredded: Bool = false }  // Row 0 is the ground.
@@ -106,11 +106,9 @@ test "every part ends up where the model puts it" (scale: Scale, seed: Int) {
   var thicket = grow(scale, edit rng)
   var model = model_of(thicket)
   for _ in 0..6 {
-    start = Square { column: rng.between(1, scale.width), row: rng.between(1, scale.height) }
-    direction = Direction.all[rng.below(8)]
-    thicket.cut(Swipe { start, direction })
-    thicket.settle()
-    model.cut(start.column, start.row, direction.name)
+    swipe = random_swipe(thicket, edit rng)
+    thicket = played(thicket, [swipe])
+    model.cut(swipe.start.column, swipe.start.row, swipe.direction.name)
     model.settle()
     expect thicket.parts.map(part => part.place) == model.things.map(thing => thing.place())
   }
@@ -130,10 +128,9 @@ test "a whole game goes as the model's does" (scale: Scale, seed: Int, goal: Goa
   var game = Game(grow(scale, edit rng), goal, 4)
   var model = model_of(game.thicket)
   for swipes_left in reverse 0..4 {
-    start = Square { column: rng.between(1, scale.width), row: rng.between(1, scale.height) }
-    direction = Direction.all[rng.below(8)]
-    game = game.after(Swipe { start, direction })
-    model.cut(start.column, start.row, direction.name)
+    swipe = random_swipe(game.thicket, edit rng)
+    game = game.after(swipe)
+    model.cut(swipe.start.column, swipe.start.row, swipe.direction.name)
     model.settle()
     expect game.thicket.parts.map(part => part.place) == model.things.map(thing => thing.place())
     expect game.outcome() == model.outcome(goal, swipes_left)

@@ -1,7 +1,7 @@
 import random
-import ./claws { Direction }
 import ./growth { Scale, grow }
-import ./sketch { at, sketch }
+import ./sketch { sketch }
+import ./swipes { played, random_swipe, swipe }
 import ./thicket { Part }
 
 test "draws trunks, forks, leaves and nests" {
@@ -29,7 +29,7 @@ test "branches that cross don't look joined" {
 
 test "an aim marks the claws' tracks, and what they would cut" {
   thicket = sketch(5, 4, ["a3 trunk", "a3 rrrr*"])
-  expect draw(thicket, Swipe { start: at("c4"), direction: :s }) == """
+  expect draw(thicket, swipe("c4", :s)) == """
         a  b  c  d  e
      4  ×     ×     ×  4
      3  █━━━━[━]━━━[♣] 3
@@ -99,11 +99,9 @@ test "each part is drawn where it is, and an aim marks what's then cut" (scale: 
   var rng = random.new(seed)
   var thicket = grow(scale, edit rng)
   for _ in 0..3 {
-    start = Square { column: rng.between(1, scale.width), row: rng.between(1, scale.height) }
-    swipe = Swipe { start, direction: Direction.all[rng.below(8)] }
-    expect_true_aim(thicket, swipe)
-    thicket.cut(swipe)
-    thicket.settle()
+    aimed = random_swipe(thicket, edit rng)
+    expect_true_aim(thicket, aimed)
+    thicket = played(thicket, [aimed])
     expect_true_picture(thicket)
   }
 }

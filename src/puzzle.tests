@@ -1,35 +1,23 @@
-import ./claws { Direction }
 import ./greed { greedy_harvests }
-import ./sketch { at, sketch }
-import ./squares { Square }
+import ./sketch { sketch, two_boughs }
+import ./swipes { every_swipe, out_of_reach, played, swipe }
 
 fn expect_fair(puzzle: Puzzle) {
   start = puzzle.start
   expect start.outcome() == :playing and start.harvest() == 0 and start.swipes.is_empty()
   expect start.thicket.aloft(:nest) >= 1
 
-  var thicket = copy start.thicket
-  for swipe in puzzle.solution {
-    thicket.cut(swipe)
-    thicket.settle()
-  }
-
+  thicket = played(start.thicket, puzzle.solution)
   expect puzzle.solution.size <= start.swipe_limit
   expect thicket.on_ground(:leaf) >= start.goal
   expect thicket.aloft(:nest) == start.thicket.aloft(:nest)
 }
 
-// This tries every square and direction, so that it doesn't rely on the solver's list of swipes.
 fn expect_greed_drops_a_nest(start: Game) {
-  var endings = List<(Int, Int)>()
-  for row in 1..=start.thicket.height {
-    for column in 1..=start.thicket.width {
-      for direction in Direction.all {
-        end = start.after(Swipe { start: Square { column, row }, direction }).thicket
-        endings.push((end.on_ground(:leaf), end.on_ground(:nest)))
-      }
-    }
-  }
+  endings = every_swipe(start.thicket).map(opening => {
+    end = start.after(opening).thicket
+    (end.on_ground(:leaf), end.on_ground(:nest))
+  })
 
   most = endings.map(((leaves, _)) => leaves).max()
   expect endings.all(((leaves, nests)) => leaves != most or nests > 0)
@@ -43,7 +31,7 @@ fn expect_hard(puzzle: Puzzle, nests: Size, swipes: Size) {
 
   match puzzle.series {
     :thicket => {
-      best = play_best(Game(start.thicket, 1000, swipes)).harvest()
+      best = play_best(Game(start.thicket, out_of_reach, swipes)).harvest()
       expect 10 * start.goal <= 9 * best < 10 * (start.goal + 1)
     }
     :tangle => expect greedy_harvests(start.thicket, swipes).max() == start.goal - 1
@@ -113,10 +101,8 @@ test "a number gives the tangle that it gave in earlier versions" {
   expect tangle.solution.map(swipe => "{swipe}").join(", ") == solution
 }
 
-fn swipe(start: Str, direction: Direction) -> Swipe { Swipe { start: at(start), direction } }
-
 test "the check of a solution rejects each way of not winning" {
-  start = Game(sketch(9, 4, ["e3 trunk", "e3 llll*", "b3 u*", "e3 rrrr*", "h3 u@"]), 2, 2)
+  start = Game(two_boughs(), 2, 2)
   (good, idle, reckless) = (swipe("c3", :n), swipe("a1", :s), swipe("g3", :n))
   expect wins(start, [good]) and wins(start, [idle, good])
   expect not wins(start, []) and not wins(start, [idle])
@@ -126,7 +112,7 @@ test "the check of a solution rejects each way of not winning" {
 }
 
 test "a changed swipe can win before the rest are made, even if they'd drop a nest" {
-  start = Game(sketch(9, 4, ["e3 trunk", "e3 llll*", "b3 u*", "e3 rrrr*", "h3 u@"]), 2, 2)
+  start = Game(two_boughs(), 2, 2)
   (idle, reckless) = (swipe("a1", :s), swipe("g3", :n))
   run = win_by_one_change(start, [idle, reckless]) else panic("it found no way")
   expect run.size == 1 and wins(start, run)
@@ -139,7 +125,7 @@ test "one changed swipe doesn't win if it would take two" {
   expect win_by_one_change(start, [idle, idle]) is none
 }
 
-fn Puzzle.played(self, swipes: [Swipe]) -> Game {
+fn Puzzle.game_after(self, swipes: [Swipe]) -> Game {
   var game = @start
   for swipe in swipes { game = game.after(swipe) }
 
@@ -149,7 +135,7 @@ fn Puzzle.played(self, swipes: [Swipe]) -> Game {
 test "a harder puzzle is the same thicket, with a goal one leaf above the win" {
   usual = Puzzle(1)
   (second, goal) = each(("f3", 14), ("j1", 15))
-  win = usual.played([swipe("d3", :n), swipe(second, :n)])
+  win = usual.game_after([swipe("d3", :n), swipe(second, :n)])
   harder = usual.harder(win) else panic("it wasn't raised")
   expect harder.start == Game(usual.start.thicket, goal, 2)
   expect not wins(harder.start, win.swipes)
@@ -159,7 +145,7 @@ test "a harder puzzle is the same thicket, with a goal one leaf above the win" {
 test "a goal is raised even if only the wide search can meet it" {
   set_time_limit(120s)
   usual = Puzzle(5)
-  win = usual.played(play_best(Game(usual.start.thicket, 16, 3)).swipes)
+  win = usual.game_after(play_best(Game(usual.start.thicket, 16, 3)).swipes)
   harder = usual.harder(win) else panic("it wasn't raised")
   expect harder.start.goal == 17 and play_best(harder.start).outcome() != :won
   expect_fair(harder)
@@ -167,7 +153,7 @@ test "a goal is raised even if only the wide search can meet it" {
 
 // Tries every pair of swipes that cut something. One that cuts nothing couldn't help.
 fn most_in_two_swipes(start: Game) -> Size {
-  unreachable = Game(start.thicket, 1000, 2)
+  unreachable = Game(start.thicket, out_of_reach, 2)
   var most = 0
   for first in cutting_swipes(start.thicket) {
     middle = unreachable.after(first)
@@ -185,10 +171,10 @@ fn most_in_two_swipes(start: Game) -> Size {
 test "in each puzzle of two swipes, the goal rises until no swipes could meet it, and no further" {
   set_time_limit(120s)
   var puzzle = Puzzle(each(1, 2), each(Series.all))
-  while puzzle.harder(puzzle.played(puzzle.solution)) is some(harder) {
+  while puzzle.harder(puzzle.game_after(puzzle.solution)) is some(harder) {
     expect_fair(harder)
     puzzle = harder
   }
 
-  expect puzzle.played(puzzle.solution).harvest() == most_in_two_swipes(puzzle.start)
+  expect puzzle.game_after(puzzle.solution).harvest() == most_in_two_swipes(puzzle.start)
 }

@@ -3,6 +3,7 @@ import ./greed { all_greedy_swipes }
 import ./growth { Scale, grow }
 import ./solver
 import ./squares { Square }
+import ./swipes { every_swipe, out_of_reach, played, random_swipe }
 
 fn Session.say(edit self, line: Str) -> Text { @answer(line) else panic("the player quit") }
 
@@ -123,10 +124,8 @@ test "what's said to have lodged or fallen is just what did" (scale: Scale, seed
   var rng = random.new(seed)
   var thicket = grow(scale, edit rng)
   for _ in 0..8 {
-    before = copy thicket
-    start = Square { column: rng.between(1, scale.width), row: rng.between(1, scale.height) }
-    thicket.cut(Swipe { start, direction: claws.Direction.all[rng.below(8)] })
-    thicket.settle()
+    before = thicket
+    thicket = played(before, [random_swipe(before, edit rng)])
     expect describe_falls(before, thicket).lines().map(line => "{line}")
       == falls_by_square(before, thicket)
   }
@@ -309,18 +308,17 @@ test "a swipe says that it cut nothing just when that's so" (
   direction: claws.Direction,
 ) {
   var rng = random.new(seed)
-  start = Game(grow(:small, edit rng), 1000, 2)
+  start = Game(grow(:small, edit rng), out_of_reach, 2)
   first = rng.choice(solver.cutting_swipes(start.thicket)) else return
   before = start.after(first)
   if before.outcome() != :playing { return }
 
-  for row in 1..=start.thicket.height {
-    for column in 1..=start.thicket.width {
-      swipe = Swipe { start: Square { column, row }, direction }
-      after = before.after(swipe)
-      expect describe_swipe(swipe, before, after).contains("cut nothing")
-        == (count_uncut(after) == count_uncut(before))
-    }
+  for swipe in every_swipe(start.thicket) {
+    if swipe.direction != direction { continue }
+
+    after = before.after(swipe)
+    expect describe_swipe(swipe, before, after).contains("cut nothing")
+      == (count_uncut(after) == count_uncut(before))
   }
 }
 

@@ -24,6 +24,16 @@ pub fn sketch(width: Column, height: Row, strokes: [Str]) -> Thicket {
   thicket
 }
 
+// The left bough has two leaves, and the right one has one leaf and a nest.
+pub fn two_boughs() -> Thicket {
+  sketch(9, 4, ["e3 trunk", "e3 llll*", "b3 u*", "e3 rrrr*", "h3 u@"])
+}
+
+// One bough has three leaves, and only two of them can land in one swipe without the nest.
+pub fn bough_with_nest() -> Thicket {
+  sketch(7, 4, ["a3 trunk", "a3 rrrrrr*", "b3 d*", "c3 u@", "f3 u*"])
+}
+
 fn plant(edit thicket: Thicket, top: Square) {
   for row in 1..=top.row {
     _ = thicket.sprout(:trunk, Square { column: top.column, row }, none)

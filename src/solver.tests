@@ -1,11 +1,11 @@
 import random
 import ./growth { grow }
 import ./puzzle { Puzzle }
-import ./sketch { sketch }
+import ./sketch { bough_with_nest, sketch }
+import ./swipes { every_swipe, out_of_reach }
 
 test "gives up a leaf to spare a nest" {
-  thicket = sketch(7, 4, ["a3 trunk", "a3 rrrrrr*", "b3 d*", "c3 u@", "f3 u*"])
-  best = play_best(Game(thicket, 3, 1))
+  best = play_best(Game(bough_with_nest(), 3, 1))
   expect best.harvest() == 2 and best.thicket.aloft(:nest) == 1
 }
 
@@ -22,15 +22,11 @@ test "returns its largest harvest if it can't win" {
 test "with one swipe, no safe swipe beats the one that it finds" (seed: Int) {
   var rng = random.new(seed)
   thicket = grow(:small, edit rng)
-  game = Game(thicket, 1000, 1)
+  game = Game(thicket, out_of_reach, 1)
   var most = 0
-  for row in 1..=thicket.height {
-    for column in 1..=thicket.width {
-      for direction in Direction.all {
-        end = game.after(Swipe { start: Square { column, row }, direction })
-        if end.thicket.on_ground(:nest) == 0 { most = max(most, end.harvest()) }
-      }
-    }
+  for swipe in every_swipe(thicket) {
+    end = game.after(swipe)
+    if end.thicket.on_ground(:nest) == 0 { most = max(most, end.harvest()) }
   }
 
   expect play_best(game).harvest() == most

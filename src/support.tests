@@ -1,9 +1,10 @@
-import ./claws { Direction, Swipe }
-import ./sketch { at, sketch }
+import ./claws { Direction }
+import ./sketch { sketch }
+import ./swipes { swipe }
 
 // Cuts the thicket, and lists the squares of the parts that nothing then holds.
 fn unheld(take thicket: Thicket, start: Str, direction: Direction) -> Text {
-  thicket.cut(Swipe { start: at(start), direction })
+  thicket.cut(swipe(start, direction))
   held = find_held(thicket)
   var names = List<Text>()
   for id, part in thicket.parts {
@@ -35,6 +36,6 @@ test "two loose pieces don't hold each other up" {
   // The hook from c6 rests on the straight piece, which rests on the hook's lower end.
   thicket = sketch(8, 6, ["a6 trunk", "h5 trunk", "a6 rrddr", "c6 r", "h5 llll"])
   var cut = thicket
-  cut.cut(Swipe { start: at("g5"), direction: :ne })
+  cut.cut(swipe("g5", :ne))
   expect unheld(cut, "b6", :nw) == "c6 c5 c4 d4 d6 f5 e5 d5"
 }

@@ -1,5 +1,6 @@
 import ./picture { draw }
 import ./sketch { at, sketch }
+import ./swipes { played, swipe }
 
 test "a new thicket has all of its leaves and nests aloft" {
   thicket = sketch(5, 4, ["a3 trunk", "a3 rrr*", "b3 u@", "c3 d*"])
@@ -16,7 +17,7 @@ test "only squares inside the thicket exist" {
 
 test "one swipe severs three branches" {
   var thicket = sketch(5, 5, ["a5 trunk", "a5 rrrr*", "a3 rrrr*", "a1 rrrr*", "a4 rrrr*"])
-  thicket.cut(Swipe { start: at("b3"), direction: :w })
+  thicket.cut(swipe("b3", :w))
   expect draw(thicket) == """
         a  b  c  d  e
      5  █     ╶─────♣  5
@@ -31,7 +32,7 @@ test "one swipe severs three branches" {
 
 test "a claw cuts leaves and nests loose, and both branches of a crossing" {
   var thicket = sketch(7, 4, ["a2 trunk", "g3 trunk", "a2 rrrrr*", "b2 u@", "g3 llldd*"])
-  thicket.cut(Swipe { start: at("d2"), direction: :n })
+  thicket.cut(swipe("d2", :n))
   expect draw(thicket) == """
         a  b  c  d  e  f  g
      4                       4
@@ -43,21 +44,16 @@ test "a claw cuts leaves and nests loose, and both branches of a crossing" {
     """
 }
 
-fn swiped(take thicket: Thicket, start: Str, direction: claws.Direction) -> Thicket {
-  thicket.cut(Swipe { start: at(start), direction })
-  thicket.settle()
-  thicket
-}
-
 test "a severed branch lands, with its leaves and its nest" {
-  thicket = swiped(sketch(5, 4, ["a3 trunk", "a3 rrrr*", "c3 u@", "d3 d*"]), "b3", :nw)
+  thicket = played(sketch(5, 4, ["a3 trunk", "a3 rrrr*", "c3 u@", "d3 d*"]), [swipe("b3", :nw)])
   expect thicket.aloft(:leaf) == 0 and thicket.on_ground(:leaf) == 2
   expect thicket.aloft(:nest) == 0 and thicket.on_ground(:nest) == 1
   expect draw(thicket).contains("~~~~~~~Ü~~♣~~♣~")
 }
 
 test "a piece lodges on a branch below, and falls on when that's cut" {
-  lodged = swiped(sketch(7, 6, ["a6 trunk", "g2 trunk", "a6 rrrr*", "g2 llll*"]), "b6", :nw)
+  lodged =
+    played(sketch(7, 6, ["a6 trunk", "g2 trunk", "a6 rrrr*", "g2 llll*"]), [swipe("b6", :nw)])
   expect draw(lodged) == """
         a  b  c  d  e  f  g
      6  █                    6
@@ -70,12 +66,12 @@ test "a piece lodges on a branch below, and falls on when that's cut" {
         a  b  c  d  e  f  g
     """
   expect lodged.on_ground(:leaf) == 0
-  expect swiped(lodged, "f2", :se).on_ground(:leaf) == 2
+  expect played(lodged, [swipe("f2", :se)]).on_ground(:leaf) == 2
 }
 
 test "a piece can lodge on another that has lodged" {
   thicket = sketch(7, 7, ["a7 trunk", "g1 trunk", "a7 rrr*", "a5 rrrrr*", "g1 ll*"])
-  expect draw(swiped(thicket, "b7", :w)) == """
+  expect draw(played(thicket, [swipe("b7", :w)])) == """
         a  b  c  d  e  f  g
      7  █                    7
      6  █                    6
@@ -90,6 +86,6 @@ test "a piece can lodge on another that has lodged" {
 }
 
 test "a nest that's cut loose stays on the branch that it sat on" {
-  thicket = swiped(sketch(5, 4, ["a3 trunk", "a3 rrrr*", "c3 u@"]), "c4", :n)
+  thicket = played(sketch(5, 4, ["a3 trunk", "a3 rrrr*", "c3 u@"]), [swipe("c4", :n)])
   expect thicket.aloft(:nest) == 1
 }

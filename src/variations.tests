@@ -1,8 +1,6 @@
-import ./sketch { at }
+import ./swipes { swipe }
 
-fn upward(starts: [Str]) -> List<Swipe> {
-  starts.map(start => Swipe { start: at(start), direction: :n })
-}
+fn upward(starts: [Str]) -> List<Swipe> { starts.map(start => swipe(start, :n)) }
 
 fn starts_of(runs: [List<Swipe>]) -> List<Text> {
   runs.map(run => run.map(swipe => "{swipe.start}").join(" "))
