@@ -39,8 +39,8 @@ pub type Puzzle {
     == if @number <= 2 { (1, 2) } else if @number <= 5 { (2, 3) } else { (4, 4) }
   claim @start.goal >= @usual_goal
   claim if @start.goal == @usual_goal { @solution.size == @start.swipe_limit }
-  // The first swipe that would land the most leaves drops a nest.
-  claim rules.is_greed_punished(@start.thicket)
+  // Of all the swipes that a player could open with, those that land the most leaves drop a nest.
+  claim rules.do_richest_openings_drop_a_nest(@start.thicket)
   // A tangle's usual goal is one leaf more than the most that any run of greedy swipes lands.
   claim if @series == :tangle {
     rules.is_best_greedy_harvest(@start.thicket, @start.swipe_limit, @usual_goal - 1)
@@ -79,7 +79,9 @@ pub fn Puzzle.new(number: Number, series: Series = :thicket) -> Puzzle {
     thicket = grow(scale, edit rng)
     proof rules.uncut_is_at_rest(thicket.parts)
     unreachable = Game(thicket, thicket.leaves_grown + 1, swipe_limit_of(scale))
-    if thicket.aloft(:nest) != scale.nests or not punishes_greed(unreachable) { continue }
+    if thicket.aloft(:nest) != scale.nests or not is_richest_opening_unsafe(unreachable) {
+      continue
+    }
 
     goal = match series {
       :thicket => play_best(unreachable).harvest() * goal_percent / 100
@@ -201,17 +203,17 @@ proof fn finishes_after_first(start: Game, made: [Swipe], run: [Swipe], known: [
   if run.first() is some(first) { prove made + [first] + run[1..] == made + run }
 }
 
-// Says whether every first swipe that lands the most leaves also drops a nest.
-fn punishes_greed(start: Game) -> Bool {
+// Says whether, of all the opening swipes, each that lands the most leaves drops a nest.
+fn is_richest_opening_unsafe(start: Game) -> Bool {
   spec parts = start.thicket.parts
   proved require rules.is_uncut(parts)
-  claim if result { rules.is_greed_punished(start.thicket) }
+  claim if result { rules.do_richest_openings_drop_a_nest(start.thicket) }
 
   swipes = cutting_swipes(start.thicket)
   var most_safely = 0, most = 0
   for tried, swipe in swipes {
     invariant most == 0
-      or any greedy in swipes { leaves_landed(after_swipe(parts, greedy)) == most }
+      or any richest in swipes { leaves_landed(after_swipe(parts, richest)) == most }
     invariant most_safely >= 0 and every safe in swipes[..tried] {
       end = after_swipe(parts, safe)
       if rules.is_every_nest_aloft(end) { leaves_landed(end) <= most_safely }

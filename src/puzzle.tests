@@ -13,7 +13,7 @@ fn expect_fair(puzzle: Puzzle) {
   expect thicket.aloft(:nest) == start.thicket.aloft(:nest)
 }
 
-fn expect_greed_drops_a_nest(start: Game) {
+fn expect_richest_openings_to_drop_a_nest(start: Game) {
   endings = every_swipe(start.thicket).map(opening => {
     end = start.after(opening).thicket
     (end.on_ground(:leaf), end.on_ground(:nest))
@@ -27,7 +27,7 @@ fn expect_hard(puzzle: Puzzle, nests: Size, swipes: Size) {
   start = puzzle.start
   expect start.thicket.aloft(:nest) == nests and start.swipe_limit == swipes
   expect puzzle.solution.size == swipes
-  expect_greed_drops_a_nest(start)
+  expect_richest_openings_to_drop_a_nest(start)
 
   match puzzle.series {
     :thicket => {

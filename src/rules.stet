@@ -200,15 +200,15 @@ pub spec fn is_safe_harvest(start: Game, game: Game) -> Bool {
     and is_every_nest_aloft(game.thicket.parts)
 }
 
-// For each first swipe that spares the nests, there's another that would land more leaves. So the
-// one that lands the most drops a nest.
-pub spec fn is_greed_punished(thicket: Thicket) -> Bool {
+// For each opening swipe that spares the nests, there's another that would land more leaves. So of
+// all the swipes that a player could open with, those that land the most leaves drop a nest.
+pub spec fn do_richest_openings_drop_a_nest(thicket: Thicket) -> Bool {
   every safe: Swipe {
     end = after_swipe(thicket.parts, safe)
     if starts_inside(safe, thicket) and is_every_nest_aloft(end) {
-      any greedy: Swipe {
-        starts_inside(greedy, thicket)
-          and leaves_landed(after_swipe(thicket.parts, greedy)) > leaves_landed(end)
+      any richer: Swipe {
+        starts_inside(richer, thicket)
+          and leaves_landed(after_swipe(thicket.parts, richer)) > leaves_landed(end)
       }
     }
   }
