@@ -1,7 +1,7 @@
 // What comes of always taking the largest safe harvest. Unlike the solver, this misses nothing.
+import ./choices { distinct_swipes }
 import ./claws { Swipe }
 import ./rules { after_swipe, after_swipes, is_at_rest, is_greedy, is_greedy_run, leaves_landed }
-import ./solver { cutting_swipes }
 import ./thicket { Part, Thicket }
 
 // Ties multiply with each swipe. A thicket with more than this is quicker to replace than to
@@ -94,7 +94,7 @@ pub fn are_all_greedy(start: Thicket, swipes: [Swipe]) -> Bool {
 }
 
 // Returns how many leaves are on the ground after a greedy swipe, and one such swipe for each set
-// of parts that they cut.
+// of parts that they cross.
 fn greedy_swipes(thicket: Thicket) -> (Size, List<Swipe>) {
   spec parts = thicket.parts
   proved require is_at_rest(parts)
@@ -109,7 +109,7 @@ fn greedy_swipes(thicket: Thicket) -> (Size, List<Swipe>) {
     }
   }
 
-  swipes = cutting_swipes(thicket)
+  swipes = distinct_swipes(thicket)
   var most = thicket.on_ground(:leaf), ties = List<Swipe>()
   for tried, swipe in swipes {
     invariant most == leaves_landed(parts) or (most > leaves_landed(parts) and ties.size > 0)

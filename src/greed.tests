@@ -53,7 +53,7 @@ test "a swipe is called greedy just when trying every swipe says so" (seed: Int)
   first = rng.choice(all_greedy_swipes(start)) else panic("some swipe is safe")
   middle = played(start, [first])
   greedy = all_greedy_swipes(middle)
-  others = cutting_swipes(middle)
+  others = distinct_swipes(middle)
   for second in [greedy[rng.below(greedy.size)], others[rng.below(others.size)]] {
     expect are_all_greedy(start, [first, second]) == greedy.has(second)
   }

@@ -1,5 +1,6 @@
 // Numbered puzzles. Each is a random thicket, with a goal that's known to be within reach.
 import random
+import ./choices { distinct_swipes }
 import ./claws { Swipe }
 import ./game { Game }
 import ./greed { best_greedy_harvest }
@@ -7,7 +8,7 @@ import ./growth { Scale, grow }
 import ./rules {
   after_swipe, after_swipes, can_finish_with, can_make, is_solution, leads_to, leaves_landed,
 }
-import ./solver { cutting_swipes, play_best, wide_beam }
+import ./solver { play_best, wide_beam }
 import ./variations { arrangements, single_changes }
 
 pub type Number = Int where it >= 1
@@ -209,7 +210,7 @@ fn is_richest_opening_unsafe(start: Game) -> Bool {
   proved require rules.is_uncut(parts)
   claim if result { rules.do_richest_openings_drop_a_nest(start.thicket) }
 
-  swipes = cutting_swipes(start.thicket)
+  swipes = distinct_swipes(start.thicket)
   var most_safely = 0, most = 0
   for tried, swipe in swipes {
     invariant most == 0

@@ -151,15 +151,15 @@ test "a goal is raised even if only the wide search can meet it" {
   expect_fair(harder)
 }
 
-// Tries every pair of swipes that cut something. One that cuts nothing couldn't help.
+// Tries every pair of swipes that cross something. One that crosses nothing couldn't help.
 fn most_in_two_swipes(start: Game) -> Size {
   unreachable = Game(start.thicket, out_of_reach, 2)
   var most = 0
-  for first in cutting_swipes(start.thicket) {
+  for first in distinct_swipes(start.thicket) {
     middle = unreachable.after(first)
     if middle.outcome() == :nest_dropped { continue }
     most = max(most, middle.harvest())
-    for second in cutting_swipes(middle.thicket) {
+    for second in distinct_swipes(middle.thicket) {
       end = middle.after(second)
       if end.outcome() != :nest_dropped { most = max(most, end.harvest()) }
     }

@@ -1,7 +1,7 @@
 import random
+import ./choices { distinct_swipes }
 import ./greed { all_greedy_swipes }
 import ./growth { Scale, grow }
-import ./solver
 import ./squares { Square }
 import ./swipes { every_swipe, out_of_reach, played, random_swipe }
 
@@ -9,7 +9,7 @@ fn Session.say(edit self, line: Str) -> Text { @answer(line) else panic("the pla
 
 // Finds a first swipe that ends this way.
 fn swipe_that_ends(start: Game, outcome: game.Outcome) -> Swipe {
-  solver.cutting_swipes(start.thicket).first_where(swipe => start.after(swipe).outcome() == outcome)
+  distinct_swipes(start.thicket).first_where(swipe => start.after(swipe).outcome() == outcome)
     else panic("no swipe ends that way")
 }
 
@@ -309,7 +309,7 @@ test "a swipe says that it cut nothing just when that's so" (
 ) {
   var rng = random.new(seed)
   start = Game(grow(:small, edit rng), out_of_reach, 2)
-  first = rng.choice(solver.cutting_swipes(start.thicket)) else return
+  first = rng.choice(distinct_swipes(start.thicket)) else return
   before = start.after(first)
   if before.outcome() != :playing { return }
 

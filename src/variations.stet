@@ -70,7 +70,7 @@ spec fn has_changes_before(
   }
 }
 
-// Unlike the solver's list, this has the swipes that cut nothing. Sparing a branch can be what
+// Unlike distinct_swipes, this has the swipes that cross nothing. Sparing a branch can be what
 // wins.
 fn all_swipes(thicket: Thicket) -> List<Swipe> {
   claim every swipe: Swipe {
