@@ -5,9 +5,8 @@ import ./claws { Swipe }
 import ./game { Game }
 import ./greed { best_greedy_harvest }
 import ./growth { Scale, grow }
-import ./rules {
-  after_swipe, after_swipes, can_finish_with, can_make, is_solution, leads_to, leaves_landed,
-}
+import ./replay { swipes_to_win, wins }
+import ./rules { after_swipe, can_finish_with, can_make, is_solution, leads_to, leaves_landed }
 import ./solver { play_best, wide_beam }
 import ./variations { arrangements, single_changes }
 
@@ -229,30 +228,4 @@ fn is_richest_opening_unsafe(start: Game) -> Bool {
   proof rules.uncut_is_at_rest(parts)
   prove rules.settled(parts) == parts and leaves_landed(parts) == 0
   most > most_safely
-}
-
-// Says whether a player could make these swipes, and would win with the last of them.
-pub fn wins(start: Game, swipes: [Swipe]) -> Bool {
-  claim result == is_solution(start, swipes)
-  claim if result { swipes.size <= start.swipes_left() }
-
-  swipes_to_win(start, swipes) == swipes.size
-}
-
-// Makes these swipes until the game ends, and returns how many it took, or none if it isn't won.
-fn swipes_to_win(start: Game, swipes: [Swipe]) -> Size? {
-  claim if result is some(count) { count <= swipes.size }
-  claim every count in 0..=swipes.size { (result == count) == is_solution(start, swipes[..count]) }
-
-  var game = start
-  for made, swipe in swipes {
-    invariant can_make(start, swipes[..made])
-    invariant game.thicket.parts == after_swipes(start.thicket.parts, swipes[..made])
-
-    if game.outcome() == :won { return made }
-    if game.outcome() != :playing or not game.thicket.has(swipe.start) { return none }
-    game = game.after(swipe)
-  }
-
-  if game.outcome() == :won { swipes.size } else { none }
 }

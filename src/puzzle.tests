@@ -101,16 +101,6 @@ test "a number gives the tangle that it gave in earlier versions" {
   expect tangle.solution.map(swipe => "{swipe}").join(", ") == solution
 }
 
-test "the check of a solution rejects each way of not winning" {
-  start = Game(two_boughs(), 2, 2)
-  (good, idle, reckless) = (swipe("c3", :n), swipe("a1", :s), swipe("g3", :n))
-  expect wins(start, [good]) and wins(start, [idle, good])
-  expect not wins(start, []) and not wins(start, [idle])
-  expect not wins(start, [idle, idle, good])
-  expect not wins(start, [reckless, good]) and not wins(start, [swipe("d3", :n)])
-  expect not wins(start, [swipe("c5", :s)])  // This begins above the thicket.
-}
-
 test "a changed swipe can win before the rest are made, even if they'd drop a nest" {
   start = Game(two_boughs(), 2, 2)
   (idle, reckless) = (swipe("a1", :s), swipe("g3", :n))
