@@ -6,9 +6,9 @@ import ./game { Game }
 import ./greed { best_greedy_harvest }
 import ./growth { Scale, grow }
 import ./replay { swipes_to_win, wins }
-import ./rules { after_swipe, can_finish_with, can_make, is_solution, leads_to, leaves_landed }
+import ./rules { after_swipe, can_make, is_solution, leads_to, leaves_landed }
 import ./solver { play_best, wide_beam }
-import ./variations { arrangements, single_changes }
+import ./variations { single_changes }
 
 pub type Number = Int where it >= 1
 
@@ -149,58 +149,6 @@ fn win_by_one_change(start: Game, swipes: [Swipe]) -> List<Swipe>? {
   }
 
   none
-}
-
-// Returns the next swipe of a way to win, or none if it can't find one.
-pub fn Puzzle.hint(self, game: Game) -> Swipe? {
-  proved require leads_to(@start, game)
-
-  // A hint never misleads. After the swipe that it gives, the thicket can still be won.
-  claim if result is some(swipe) {
-    any swipes: [Swipe] {
-      is_solution(@start, swipes) and (game.swipes + [swipe]).is_prefix_of(swipes)
-    }
-  }
-
-  // A player who follows the hints from the start always gets another, until they've won.
-  claim if game.swipes.is_prefix_of(@solution) {
-    if result is some(swipe) {
-      game.outcome() == :playing and (game.swipes + [swipe]).is_prefix_of(@solution)
-    } else {
-      game.outcome() == :won
-    }
-  }
-
-  // If some of the hinted swipes would win from here, there's a hint, and after it they still
-  // would. So there's always another, until the player has won.
-  claim if game.outcome() == :playing and can_finish_with(@start, game.swipes, @solution) {
-    result is some(swipe) and can_finish_with(@start, game.swipes + [swipe], @solution)
-  }
-
-  made = game.swipes.size
-  if game.swipes == @solution.first_items(made) {
-    proof finishes_after_first(@start, game.swipes, @solution[made..], @solution)
-    return @solution.get(made)
-  }
-
-  // The hinted swipes come before the search, which could lead to where they no longer win. The
-  // shortest run of them wastes no swipe.
-  runs = arrangements(@solution).filter(run => wins(@start, copy game.swipes + run))
-  if runs.min_by(run => run.size) is some(shortest) {
-    proof finishes_after_first(@start, game.swipes, shortest, @solution)
-    return shortest.first()
-  }
-
-  best = play_best(game)
-  if best.outcome() == :won { best.swipes.get(made) } else { none }
-}
-
-// After the first swipe of a winning run, the rest of it still wins.
-proof fn finishes_after_first(start: Game, made: [Swipe], run: [Swipe], known: [Swipe]) {
-  require rules.is_drawn_from(run, known) and is_solution(start, made + run)
-  claim if run.first() is some(first) { can_finish_with(start, made + [first], known) }
-
-  if run.first() is some(first) { prove made + [first] + run[1..] == made + run }
 }
 
 // Says whether, of all the opening swipes, each that lands the most leaves drops a nest.

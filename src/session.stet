@@ -4,6 +4,7 @@ import ./commands { Command }
 import ./falls { leaves_lodged, nest_falls }
 import ./game { Game }
 import ./greed { are_all_greedy }
+import ./hints { find_hint }
 import ./picture { draw }
 import ./puzzle { Number, Puzzle, Series }
 import ./rules { leads_to }
@@ -166,7 +167,7 @@ fn Session.swipe(edit self, swipe: Swipe) -> Text {
 fn Session.hint(self) -> Text {
   if @game.outcome() != :playing { return @verdict() }
 
-  swipe = @puzzle.hint(@game) else return "I can't see a way to win from here. Try undo."
+  swipe = find_hint(@puzzle, @game) else return "I can't see a way to win from here. Try undo."
   "Try {swipe}."
 }
 
