@@ -1,8 +1,7 @@
 import ./greed { greedy_harvests }
-import ./sketch { sketch, two_boughs }
-import ./swipes { every_swipe, out_of_reach, played, swipe }
+import ./swipes { every_swipe, out_of_reach, played }
 
-fn expect_fair(puzzle: Puzzle) {
+pub fn expect_fair(puzzle: Puzzle) {
   start = puzzle.start
   expect start.outcome() == :playing and start.harvest() == 0 and start.swipes.is_empty()
   expect start.thicket.aloft(:nest) >= 1
@@ -99,72 +98,4 @@ test "a number gives the tangle that it gave in earlier versions" {
   tangle = Puzzle(number, :tangle)
   expect tangle.start.goal == goal
   expect tangle.solution.map(swipe => "{swipe}").join(", ") == solution
-}
-
-test "a changed swipe can win before the rest are made, even if they'd drop a nest" {
-  start = Game(two_boughs(), 2, 2)
-  (idle, reckless) = (swipe("a1", :s), swipe("g3", :n))
-  run = win_by_one_change(start, [idle, reckless]) else panic("it found no way")
-  expect run.size == 1 and wins(start, run)
-}
-
-test "one changed swipe doesn't win if it would take two" {
-  start = Game(sketch(17, 4, ["a3 trunk", "a3 rr*", "q3 trunk", "q3 ll*"]), 2, 2)
-  (left, idle) = (swipe("c3", :n), swipe("a1", :s))
-  expect win_by_one_change(start, [left, idle]) is not none
-  expect win_by_one_change(start, [idle, idle]) is none
-}
-
-fn Puzzle.game_after(self, swipes: [Swipe]) -> Game {
-  var game = @start
-  for swipe in swipes { game = game.after(swipe) }
-
-  game
-}
-
-test "a harder puzzle is the same thicket, with a goal one leaf above the win" {
-  usual = Puzzle(1)
-  (second, goal) = each(("f3", 14), ("j1", 15))
-  win = usual.game_after([swipe("d3", :n), swipe(second, :n)])
-  harder = usual.harder(win) else panic("it wasn't raised")
-  expect harder.start == Game(usual.start.thicket, goal, 2)
-  expect not wins(harder.start, win.swipes)
-  expect_fair(harder)
-}
-
-test "a goal is raised even if only the wide search can meet it" {
-  set_time_limit(120s)
-  usual = Puzzle(5)
-  win = usual.game_after(play_best(Game(usual.start.thicket, 16, 3)).swipes)
-  harder = usual.harder(win) else panic("it wasn't raised")
-  expect harder.start.goal == 17 and play_best(harder.start).outcome() != :won
-  expect_fair(harder)
-}
-
-// Tries every pair of swipes that cross something. One that crosses nothing couldn't help.
-fn most_in_two_swipes(start: Game) -> Size {
-  unreachable = Game(start.thicket, out_of_reach, 2)
-  var most = 0
-  for first in distinct_swipes(start.thicket) {
-    middle = unreachable.after(first)
-    if middle.outcome() == :nest_dropped { continue }
-    most = max(most, middle.harvest())
-    for second in distinct_swipes(middle.thicket) {
-      end = middle.after(second)
-      if end.outcome() != :nest_dropped { most = max(most, end.harvest()) }
-    }
-  }
-
-  most
-}
-
-test "in each puzzle of two swipes, the goal rises until no swipes could meet it, and no further" {
-  set_time_limit(120s)
-  var puzzle = Puzzle(each(1, 2), each(Series.all))
-  while puzzle.harder(puzzle.game_after(puzzle.solution)) is some(harder) {
-    expect_fair(harder)
-    puzzle = harder
-  }
-
-  expect puzzle.game_after(puzzle.solution).harvest() == most_in_two_swipes(puzzle.start)
 }

@@ -4,6 +4,7 @@ import ./commands { Command }
 import ./falls { leaves_lodged, nest_falls }
 import ./game { Game }
 import ./greed { are_all_greedy }
+import ./harder { raise_goal }
 import ./hints { find_hint }
 import ./picture { draw }
 import ./puzzle { Number, Puzzle, Series }
@@ -72,11 +73,11 @@ spec fn is_carried_out(command: Command, before: Session, after: Session) -> Boo
       is_same_puzzle and after.game.swipes == made + [swipe]
     :undo if made.size > 0 => is_same_puzzle and after.game.swipes == made[..made.size - 1]
     :restart => is_same_puzzle and after.game.swipes.size == 0
-    :harder if before.game.outcome() == :won => match before.puzzle.harder(
-      before.game, before.best_win,
-    ) {
-      some(harder) => after.puzzle == harder and after.game == harder.start
-      none => identical(after, before)
+    :harder if before.game.outcome() == :won => {
+      match raise_goal(before.puzzle, before.game, before.best_win) {
+        some(harder) => after.puzzle == harder and after.game == harder.start
+        none => identical(after, before)
+      }
     }
     :next if before.puzzle.number < Int.max_value() =>
       has_begun(after, before.puzzle.series, before.puzzle.number + 1)
@@ -185,7 +186,7 @@ fn Session.restart(edit self) -> Text {
 fn Session.harder(edit self) -> Text {
   if @game.outcome() != :won { return "Win this one first." }
 
-  harder = @puzzle.harder(@game, @best_win)
+  harder = raise_goal(@puzzle, @game, @best_win)
     else return "I can't see a way to land more leaves than that. Type next for more."
   self = Session { game: harder.start, puzzle: harder, best_win: @best_win }
   "Go again, for {leaves(@game.goal)} this time.\n\n{@view()}"
