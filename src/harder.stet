@@ -4,7 +4,7 @@ import ./game { Game }
 import ./puzzle { Puzzle }
 import ./replay { swipes_to_win, wins }
 import ./rules { can_make, is_solution, leads_to, leaves_landed }
-import ./solver { play_best, wide_beam }
+import ./solver { play_best, usual_beam, wide_beam }
 import ./variations { single_changes }
 
 // Returns the puzzle with a goal of one leaf more than the win landed. Every puzzle has to be
@@ -36,15 +36,28 @@ pub fn raise_goal(puzzle: Puzzle, win: Game, best_win: Game?) -> Puzzle? {
   // Nor is it refused if an earlier win landed more.
   claim if best_win is some(best) and best.harvest() > win.harvest() { result is not none }
 
-  // The solution is what the hints give. The searches come first, so that the hints for a goal
-  // depend on how the player came to it only where the searches fail.
+  // There are four ways to the goal, and the first that works becomes the hints. The searches come
+  // first, so that the hints for a goal depend on how the player came to it only where they fail.
   start = Game(puzzle.start.thicket, win.harvest() + 1, puzzle.start.swipe_limit)
-  var solution = play_best(start).swipes
-  if not wins(start, solution) { solution = play_best(start, wide_beam).swipes }
-  if not wins(start, solution) and best_win is some(best) { solution = best.swipes }
-  if not wins(start, solution) { solution = try win_by_one_change(start, win.swipes) }
+  solution = win_by_search(start, usual_beam)
+    else win_by_search(start, wide_beam)
+    else win_as_before(start, best_win)
+    else win_by_one_change(start, win.swipes)
+    else return none
 
   puzzle.with_goal(start.goal, solution)
+}
+
+// Returns the way to win that the search finds, if it finds one.
+fn win_by_search(start: Game, beam_width: Size) -> List<Swipe>? {
+  swipes = play_best(start, beam_width).swipes
+  if wins(start, swipes) { swipes } else { none }
+}
+
+// Returns the swipes of the best earlier win, if they'd win at this goal too.
+fn win_as_before(start: Game, best_win: Game?) -> List<Swipe>? {
+  best = try best_win
+  if wins(start, best.swipes) { best.swipes } else { none }
 }
 
 // Returns a way to win that's these swipes with one of them changed, or none if there's none.

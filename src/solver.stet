@@ -7,7 +7,7 @@ import ./thicket { Thicket }
 
 // How many positions are searched further after each swipe. A wide search misses less, but takes
 // seconds in a large thicket.
-const usual_beam = 6
+pub const usual_beam = 6
 pub const wide_beam = 200
 
 // Plays on from this position, and returns the best game that it finds with no nest dropped. That's
