@@ -63,27 +63,34 @@ table swipe_limit_of(scale: Scale) -> Size {
   :large  => 4
 }
 
+// Numbers are positive, so negating a tangle's gives it a seed that no thicket has. Otherwise
+// tangle N could have the branches of thicket N. Changing a seed changes its puzzle.
+fn seed_of(number: Number, series: Series) -> Int {
+  match series {
+    :thicket => number
+    :tangle => -number
+  }
+}
+
 // In each series, the same number always gives the same puzzle.
 pub fn Puzzle.new(number: Number, series: Series = :thicket) -> Puzzle {
   claim result.number == number and result.series == series
   claim result.start.goal == result.usual_goal
 
   scale = scale_of(number)
-  var rng = random.new(match series {
-    :thicket => number
-    :tangle => -number
-  })
+  var rng = random.new(seed_of(number, series))
 
   loop {
     thicket = grow(scale, edit rng)
     proof rules.uncut_is_at_rest(thicket.parts)
-    unreachable = Game(thicket, thicket.leaves_grown + 1, swipe_limit_of(scale))
-    if thicket.aloft(:nest) != scale.nests or not is_richest_opening_unsafe(unreachable) {
-      continue
-    }
+
+    // The goal isn't known yet, and a game stops once it's won. With a goal of more leaves than
+    // there are, the search plays on for the largest harvest.
+    unwinnable = Game(thicket, thicket.leaves_grown + 1, swipe_limit_of(scale))
+    if thicket.aloft(:nest) != scale.nests or not is_richest_opening_unsafe(unwinnable) { continue }
 
     goal = match series {
-      :thicket => play_best(unreachable).harvest() * goal_percent / 100
+      :thicket => play_best(unwinnable).harvest() * goal_percent / 100
       :tangle => (best_greedy_harvest(thicket, swipe_limit_of(scale)) else continue) + 1
     }
 
