@@ -1,44 +1,13 @@
-// One sitting at the game. It turns each line that the player types into the text of a reply.
-import ./claws { Swipe, reach }
+// One sitting at the game. It carries out each line that the player types, and chooses the reply,
+// whose text is in wording.stet.
+import ./claws { Swipe }
 import ./commands { Command }
-import ./falls { leaves_lodged, nest_falls }
 import ./game { Game }
-import ./greed { are_all_greedy }
 import ./harder { raise_goal }
 import ./hints { find_hint }
-import ./picture { draw }
 import ./puzzle { Number, Puzzle, Series }
 import ./rules { leads_to }
-import ./thicket { Thicket }
-
-const help = """
-  You're a hungry therizinosaurus. Land enough leaves, but don't drop a nest.
-
-    ♣  leaf     ━━   wood joined to a trunk       █    trunk, too thick to cut
-    Ü  nest     ──   loose wood that has lodged   ━┃━  a crossing, not a joint
-                ·    a loose chip of wood
-
-  A swipe drags three parallel claws through {reach} squares each, with a gap between
-  the claws. The outer claws start two squares to each side of the middle one in
-  a straight swipe, and one diagonal step to each side in a slanting one. A piece
-  that's cut off from its trunk falls straight down, unless any part of it rests
-  on something. The directions are n (up), ne, e, se, s, sw, w and nw.
-
-  Tangles are a second series of thickets, and they need a plan. If you always
-  take the most leaves that you safely can, you'll fall short of the goal.
-
-    c4 ne       swipe, with the middle claw starting at c4
-    aim c4 ne   show what that swipe would cut, without making it
-    hint        suggest a swipe
-    undo        take back the last swipe
-    restart     begin this thicket or tangle again
-    harder      after a win, go again for one more leaf
-    next        go on to the next one in the same series
-    tangle 3    begin the tangle with that number
-    thicket 3   begin the ordinary thicket with that number
-    look        show the thicket again
-    quit        stop playing
-  """
+import ./wording
 
 pub type Session {
   puzzle: Puzzle,
@@ -102,7 +71,7 @@ pub fn Session.new(number: Number, series: Series = :thicket) -> Session {
   Session { game: puzzle.start, puzzle }
 }
 
-pub fn Session.welcome(self) -> Text { "THREE CLAWS AT ONCE\n\n{help}\n\n{@view()}" }
+pub fn Session.welcome(self) -> Text { wording.welcome(@puzzle, @game) }
 
 // Returns none if the player has quit.
 pub fn Session.answer(edit self, line: [u8]) -> Text? {
@@ -136,8 +105,7 @@ pub fn Session.answer(edit self, line: [u8]) -> Text? {
   command = commands.parse(line, @game.thicket) catch mistake { return mistake.message }
   match command {
     :swipe(swipe) => @swipe(swipe)
-    :aim(swipe) =>
-      "Aiming {swipe}. The claws would cut what's in brackets.\n{draw(@game.thicket, swipe)}"
+    :aim(swipe) => wording.aiming(swipe, @game.thicket)
     :hint => @hint()
     :undo => @undo()
     :restart => @restart()
@@ -145,7 +113,7 @@ pub fn Session.answer(edit self, line: [u8]) -> Text? {
     :next => @next()
     :begin(series, number) => @begin(series, number)
     :look => @view()
-    :help => help
+    :help => wording.help
     :quit => none
   }
 }
@@ -153,7 +121,7 @@ pub fn Session.answer(edit self, line: [u8]) -> Text? {
 fn Session.swipe(edit self, swipe: Swipe) -> Text {
   proved require rules.starts_inside(swipe, @game.thicket)
 
-  if @game.outcome() != :playing { return @verdict() }
+  if @game.outcome() != :playing { return wording.verdict(@puzzle, @game) }
 
   before = @game
   @game = before.after(swipe)
@@ -161,19 +129,18 @@ fn Session.swipe(edit self, swipe: Swipe) -> Text {
   is_best = not (@best_win is some(best) and best.harvest() >= @game.harvest())
   if @game.outcome() == :won and is_best { @best_win = @game }
 
-  falls = describe_falls(before.thicket, @game.thicket)
-  "{describe_swipe(swipe, before, @game)}\n{falls}\n{@view()}"
+  wording.swiped(@puzzle, swipe, before, @game)
 }
 
 fn Session.hint(self) -> Text {
-  if @game.outcome() != :playing { return @verdict() }
+  if @game.outcome() != :playing { return wording.verdict(@puzzle, @game) }
 
-  swipe = find_hint(@puzzle, @game) else return "I can't see a way to win from here. Try undo."
-  "Try {swipe}."
+  swipe = find_hint(@puzzle, @game) else return wording.no_hint
+  wording.hint(swipe)
 }
 
 fn Session.undo(edit self) -> Text {
-  @game = @past.pop() else return "There's no swipe to take back."
+  @game = @past.pop() else return wording.nothing_to_undo
   @view()
 }
 
@@ -184,16 +151,15 @@ fn Session.restart(edit self) -> Text {
 }
 
 fn Session.harder(edit self) -> Text {
-  if @game.outcome() != :won { return "Win this one first." }
+  if @game.outcome() != :won { return wording.not_won }
 
-  harder = raise_goal(@puzzle, @game, @best_win)
-    else return "I can't see a way to land more leaves than that. Type next for more."
+  harder = raise_goal(@puzzle, @game, @best_win) else return wording.no_harder_goal
   self = Session { game: harder.start, puzzle: harder, best_win: @best_win }
-  "Go again, for {leaves(@game.goal)} this time.\n\n{@view()}"
+  wording.goal_raised(@puzzle, @game)
 }
 
 fn Session.next(edit self) -> Text {
-  number = @puzzle.number.checked_add(1) else return "This is the last {@puzzle.series.name}."
+  number = @puzzle.number.checked_add(1) else return wording.end_of_series(@puzzle.series)
   @begin(@puzzle.series, number)
 }
 
@@ -202,63 +168,4 @@ fn Session.begin(edit self, series: Series, number: Number) -> Text {
   @view()
 }
 
-fn Session.view(self) -> Text {
-  thicket = @game.thicket
-  (aloft, nests) = (thicket.aloft(:leaf), thicket.aloft(:nest))
-  """
-    {@puzzle.series.title} {@puzzle.number}
-    {draw(thicket)}
-    Leaves: {aloft} aloft, {@game.harvest()} on the ground. Nests aloft: {nests}.
-    {@verdict()}
-    """
-}
-
-fn describe_swipe(swipe: Swipe, before: Game, after: Game) -> Text {
-  landed = after.harvest() - before.harvest()
-  if landed > 0 { return "Swish! You land {leaves(landed)}." }
-  if before.thicket.parts.any(part => before.thicket.would_cut(swipe, part)) {
-    "Swish! No leaves reach the ground."
-  } else {
-    "Swish! Your claws cut nothing."
-  }
-}
-
-// Returns whole lines, or nothing if no leaf has lodged and no nest has moved.
-fn describe_falls(before: Thicket, after: Thicket) -> Text {
-  var lines = ""
-  lodged = leaves_lodged(before, after)
-  if lodged > 0 {
-    lines.add("{lodged.with_noun("leaf falls and lodges", "leaves fall and lodge")}.\n")
-  }
-
-  for fall in nest_falls(before, after) {
-    lines.add(match fall.to {
-      some(square) => "The nest at {fall.from} lodges at {square}.\n"
-      none => "The nest at {fall.from} hits the ground.\n"
-    })
-  }
-
-  lines
-}
-
-fn Session.verdict(self) -> Text {
-  missing = @game.goal - @game.harvest()
-  match @game.outcome() {
-    :playing => {
-      swipes = @game.swipes_left().with_noun("swipe", "swipes")
-      "Land {missing.with_noun("more leaf", "more leaves")} in {swipes}."
-    }
-    :won => "Lunch is served, and every nest is safe. You win! Type next for more."
-    :nest_dropped => "A nest has hit the ground. Type undo or restart."
-    :out_of_swipes => {
-      ending = "You're out of swipes, and {leaves(missing)} short. Type undo or restart."
-      if @puzzle.series == :tangle and are_all_greedy(@puzzle.start.thicket, @game.swipes) {
-        "You took the most you could each time. Try settling for less at first.\n{ending}"
-      } else {
-        ending
-      }
-    }
-  }
-}
-
-fn leaves(count: Int) -> Text { count.with_noun("leaf", "leaves") }
+fn Session.view(self) -> Text { wording.view(@puzzle, @game) }
