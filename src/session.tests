@@ -1,3 +1,5 @@
+// The tests of hint are in hints.tests, and those of harder in harder.tests. Those of the help, and
+// of what's said after a swipe, are in wording.tests.
 import ./choices { distinct_swipes }
 import ./squares
 
@@ -40,11 +42,31 @@ pub fn Player.expect_hints_to_land(edit self, leaves: Size) {
   expect hint == win_line and @game().outcome() == :won and @game().harvest() >= leaves
 }
 
+// The first swipe leaves a leaf lying loose, by cutting either the leaf or the wood that it grew
+// on. The second crosses nothing but such leaves.
+pub fn swipes_at_a_loose_leaf() -> (Text, Text) { each(("c4 n", "c4 n"), ("d4 n", "c7 n")) }
+
 // Finds a first swipe that ends this way.
 fn swipe_that_ends(start: Game, outcome: game.Outcome) -> Swipe {
   distinct_swipes(start.thicket).first_where(swipe => start.after(swipe).outcome() == outcome)
     else panic("no swipe ends that way")
 }
+
+// Names the squares that a picture has in brackets, from the top row down.
+fn bracketed_squares(picture: Str) -> List<Text> {
+  var names = List<Text>()
+  for line in picture.lines() {
+    for index, symbol in line.char_list() {
+      if symbol == '[' {
+        names.push("{squares.column_letter(index / 3)}{line[..2].trim()}")
+      }
+    }
+  }
+
+  names
+}
+
+// Swiping.
 
 test "a swipe that cuts nothing still counts" {
   var player = Player(1)
@@ -72,16 +94,28 @@ test "once the game is won, a swipe isn't made, and leaves nothing more to undo"
   expect reply.starts_with("Thicket 1\n") and reply.ends_with("\nLand 3 more leaves in 1 swipe.")
 }
 
-test "mistakes and questions change nothing" {
-  var player = Player(1)
-  for _ in 0..each(0, 1, 2) { _ = player.say("c4 n") }
+// Aiming.
 
-  before = player
-  for line in ["", "look", "help", "hint", "aim k2 n", "chomp", "z9 n", "c4", "c4 up", "undo 1"] {
-    _ = player.say(line)
-    expect player == before
-  }
+test "aiming shows the tracks, and costs no swipe" {
+  var player = Player(1)
+  expect player.say("aim c4 n").contains(" 7 [♣]━╋━━█    [♣]━┃")
+  expect player == Player(1)
 }
+
+test "an aim doesn't mark a leaf that's already loose" {
+  (first, second) = swipes_at_a_loose_leaf()
+  var player = Player(1)
+  expect not player.say_all([first, "aim {second}"]).contains("[")
+}
+
+test "aim works after a win, on what's left" {
+  var player = Player(1)
+  reply = player.say_all(["d3 n", "k2 n", "aim h8 s"])
+  expect reply.starts_with("Aiming h8 s. The claws would cut what's in brackets.\n")
+  expect bracketed_squares(reply) == ["h8", "h7", "j7", "j5"]
+}
+
+// Undo, restart and next.
 
 test "undo takes back one swipe at a time, even after the game is lost" {
   var player = Player(1)
@@ -105,6 +139,21 @@ test "restart and next stay among the tangles" {
     and player == Player(1, :tangle)
   expect player.say("next").starts_with("Tangle 2\n") and player == Player(2, :tangle)
 }
+
+test "nothing comes after the last thicket" {
+  var player = Player(Int.max_value())
+  expect player.say("next") == "This is the last thicket."
+}
+
+test "in the last thicket, next leaves the game as it stands" {
+  set_time_limit(120s)
+  var player = Player(Int.max_value())
+  expect player.say_all(["a1 s", "next"]) == "This is the last thicket."
+  expect player.say("look").ends_with("\nLand 28 more leaves in 3 swipes.")
+  expect player.say("undo").ends_with("\nLand 28 more leaves in 4 swipes.")
+}
+
+// Choosing a thicket or a tangle by its number.
 
 test "a tangle is the same however it's reached" {
   set_time_limit(120s)
@@ -147,54 +196,17 @@ test "a bad number changes nothing" {
   expect player.say("k2 n").contains("You win!")
 }
 
-test "nothing comes after the last thicket" {
-  var player = Player(Int.max_value())
-  expect player.say("next") == "This is the last thicket."
-}
+// Any line.
 
-test "in the last thicket, next leaves the game as it stands" {
-  set_time_limit(120s)
-  var player = Player(Int.max_value())
-  expect player.say_all(["a1 s", "next"]) == "This is the last thicket."
-  expect player.say("look").ends_with("\nLand 28 more leaves in 3 swipes.")
-  expect player.say("undo").ends_with("\nLand 28 more leaves in 4 swipes.")
-}
-
-test "aiming shows the tracks, and costs no swipe" {
+test "mistakes and questions change nothing" {
   var player = Player(1)
-  expect player.say("aim c4 n").contains(" 7 [♣]━╋━━█    [♣]━┃")
-  expect player == Player(1)
-}
+  for _ in 0..each(0, 1, 2) { _ = player.say("c4 n") }
 
-// Names the squares that a picture has in brackets, from the top row down.
-fn bracketed_squares(picture: Str) -> List<Text> {
-  var names = List<Text>()
-  for line in picture.lines() {
-    for index, symbol in line.char_list() {
-      if symbol == '[' {
-        names.push("{squares.column_letter(index / 3)}{line[..2].trim()}")
-      }
-    }
+  before = player
+  for line in ["", "look", "help", "hint", "aim k2 n", "chomp", "z9 n", "c4", "c4 up", "undo 1"] {
+    _ = player.say(line)
+    expect player == before
   }
-
-  names
-}
-
-test "aim works after a win, on what's left" {
-  var player = Player(1)
-  reply = player.say_all(["d3 n", "k2 n", "aim h8 s"])
-  expect reply.starts_with("Aiming h8 s. The claws would cut what's in brackets.\n")
-  expect bracketed_squares(reply) == ["h8", "h7", "j7", "j5"]
-}
-
-// The first swipe leaves a leaf lying loose, by cutting either the leaf or the wood that it grew
-// on. The second crosses nothing but such leaves.
-pub fn swipes_at_a_loose_leaf() -> (Text, Text) { each(("c4 n", "c4 n"), ("d4 n", "c7 n")) }
-
-test "an aim doesn't mark a leaf that's already loose" {
-  (first, second) = swipes_at_a_loose_leaf()
-  var player = Player(1)
-  expect not player.say_all([first, "aim {second}"]).contains("[")
 }
 
 type Action = swipe(u8, u8, claws.Direction) | undo | restart | junk(List<u8>)
