@@ -126,10 +126,15 @@ fn Session.swipe(edit self, swipe: Swipe) -> Text {
   before = @game
   @game = before.after(swipe)
   @past.push(before)
-  is_best = not (@best_win is some(best) and best.harvest() >= @game.harvest())
-  if @game.outcome() == :won and is_best { @best_win = @game }
-
+  if is_best_win_yet(@game, @best_win) { @best_win = @game }
   wording.swiped(@puzzle, swipe, before, @game)
+}
+
+fn is_best_win_yet(game: Game, best_win: Game?) -> Bool {
+  game.outcome() == :won and match best_win {
+    some(best) => game.harvest() > best.harvest()
+    none => true
+  }
 }
 
 fn Session.hint(self) -> Text {
@@ -145,8 +150,7 @@ fn Session.undo(edit self) -> Text {
 }
 
 fn Session.restart(edit self) -> Text {
-  @game = @puzzle.start
-  @past.clear()
+  @start_over(@puzzle)
   @view()
 }
 
@@ -154,8 +158,16 @@ fn Session.harder(edit self) -> Text {
   if @game.outcome() != :won { return wording.not_won }
 
   harder = raise_goal(@puzzle, @game, @best_win) else return wording.no_harder_goal
-  self = Session { game: harder.start, puzzle: harder, best_win: @best_win }
+  @start_over(harder)
   wording.goal_raised(@puzzle, @game)
+}
+
+// Goes back to the start, at this puzzle's goal and with nothing to undo. The thicket is the same
+// one, so the best win still counts.
+fn Session.start_over(edit self, take puzzle: Puzzle) {
+  proved require if @best_win is some(best) { rules.is_safe_harvest(puzzle.start, best) }
+
+  self = Session { game: puzzle.start, puzzle, best_win: @best_win }
 }
 
 fn Session.next(edit self) -> Text {
