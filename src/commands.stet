@@ -29,10 +29,16 @@ pub fn parse(line: [u8], thicket: Thicket) -> Command {
 
   text = line.utf8_lossy().lower_ascii()
   words = text.words().list()
+
+  // After "thicket" or "tangle", anything but a number is a bad number, even if it isn't UTF-8.
+  if words.first() is some(first) and Series.from_name(first) is some(series) {
+    return :begin(series, parse_number(words[1..]))
+  }
+
+  // Any other line that isn't UTF-8 is unknown, even if it begins like a swipe.
+  if line.utf8() is none { fail Mistake.unknown }
+
   match words {
-    ["thicket", ..] => :begin(:thicket, parse_number(words[1..]))
-    ["tangle", ..] => :begin(:tangle, parse_number(words[1..]))
-    _ if line.utf8() is none => fail Mistake.unknown
     [] | ["look"] => :look
     ["aim", ..] => :aim(parse_swipe(words[1..], thicket))
     ["hint"] => :hint
