@@ -81,9 +81,7 @@ pub fn Game.after(self, swipe: Swipe) -> Game {
   claim result.harvest() >= @harvest()
 
   // No swipe leaves anything hanging in midair.
-  claim every id, part in result.thicket.parts {
-    if part.place is :aloft(_) { support.is_held(result.thicket.parts, id) }
-  }
+  claim rules.is_at_rest(result.thicket.parts)
 
   var next = copy self
   next.thicket.cut(swipe)

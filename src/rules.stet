@@ -61,6 +61,7 @@ pub spec fn total_height(parts: [Part]) -> Int {
   parts.sum(part => if part.place is :aloft(square) { square.row } else { 0 })
 }
 
+// Nothing hangs in midair.
 pub spec fn is_at_rest(parts: [Part]) -> Bool {
   every id, part in parts {
     if part.place is :aloft(_) { is_held(parts, id) }

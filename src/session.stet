@@ -75,13 +75,8 @@ pub fn Session.welcome(self) -> Text { wording.welcome(@puzzle, @game) }
 
 // Returns none if the player has quit.
 pub fn Session.answer(edit self, line: [u8]) -> Text? {
-  // A line that isn't a swipe never costs one.
-  claim if @game.swipes.size > old @game.swipes.size {
-    commands.parse(line, old @game.thicket) is :swipe(swipe)
-      and @game.swipes == old @game.swipes + [swipe]
-  }
-
-  // A mistyped line changes nothing, and any other does just what it says.
+  // A mistyped line changes nothing, and any other does just what it says. So a line that isn't a
+  // swipe never costs one.
   claim if commands.parse(line, old @game.thicket) fails {
     identical(self, old self) and result is not none
   }

@@ -104,14 +104,6 @@ pub fn Thicket.cut(edit self, swipe: Swipe) {
   claim identical(self, Thicket { ..old self, parts: @parts })
   claim @parts.size == old @parts.size
   claim @parts == rules.after_cut(old @parts, swipe)
-  claim every id, part in old @parts {
-    is_crossed = part.place is :aloft(square) and swipe.crosses(square)
-    @parts[id] == match part.kind {
-      :wood if is_crossed => Part { ..part, place: :shredded }
-      :leaf | :nest if is_crossed => Part { ..part, stem: none }
-      else => part
-    }
-  }
 
   for edit part in @parts {
     if part.place is :aloft(square) and swipe.crosses(square) {
@@ -136,9 +128,7 @@ pub fn Thicket.settle(edit self) {
   }
 
   // Nothing is left hanging in midair.
-  claim every id, part in @parts {
-    if part.place is :aloft(_) { is_held(@parts, id) }
-  }
+  claim rules.is_at_rest(@parts)
 
   claim falls_straight(old @parts, @parts)
   claim passes_through_nothing(old @parts, @parts)
