@@ -18,7 +18,11 @@ pub fn Game.new(take thicket: Thicket, goal: Size, swipe_limit: Size) -> Game {
   Game { thicket, goal, swipe_limit }
 }
 
-pub fn Game.harvest(self) -> Size { @thicket.on_ground(:leaf) }
+pub fn Game.harvest(self) -> Size {
+  claim result == leaves_landed(@thicket.parts)
+
+  @thicket.on_ground(:leaf)
+}
 
 pub fn Game.swipes_left(self) -> Size { @swipe_limit - @swipes.size }
 
@@ -48,7 +52,7 @@ pub fn Game.after(self, swipe: Swipe) -> Game {
   require @outcome() == :playing
   claim result.swipes == @swipes + [swipe]
   claim result.goal == @goal and result.swipe_limit == @swipe_limit
-  claim result.thicket.aloft(:leaf) + result.harvest() == @thicket.leaves_grown
+  claim result.thicket.leaves_grown == @thicket.leaves_grown
 
   // The thicket is the old one, cut by this swipe and then settled.
   spec before = @thicket.parts

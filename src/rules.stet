@@ -6,6 +6,10 @@ import ./squares { Square }
 import ./support { is_held }
 import ./thicket { Kind, Part, Thicket }
 
+pub spec fn leaves_aloft(parts: [Part]) -> Int {
+  parts.count(part => part.kind == :leaf and part.place is :aloft(_))
+}
+
 pub spec fn leaves_landed(parts: [Part]) -> Int {
   parts.count(part => part.kind == :leaf and part.place is :ground(_))
 }

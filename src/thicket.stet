@@ -2,7 +2,10 @@
 // for good, so that others can name it as their stem.
 
 import ./claws { Swipe }
-import ./rules { falls_straight, keeps_shapes, passes_through_nothing, settled, total_height }
+import ./rules {
+  falls_straight, keeps_shapes, leaves_aloft, leaves_landed, passes_through_nothing, settled,
+  total_height,
+}
 import ./squares { Column, Row, Square }
 import ./support { find_held, is_held }
 
@@ -22,9 +25,7 @@ pub type Thicket {
   pub readonly leaves_grown: Size = 0,
 }
   // Leaves aloft and leaves on the ground add up to the starting number.
-  claim @parts.count(part => part.kind == :leaf and part.place is :aloft(_))
-      + @parts.count(part => part.kind == :leaf and part.place is :ground(_))
-    == @leaves_grown
+  claim leaves_aloft(@parts) + leaves_landed(@parts) == @leaves_grown
   claim every id, part in @parts {
     if part.stem is some(stem) { stem < id }
   }
@@ -55,16 +56,15 @@ pub fn Thicket.square(self, column: Int, row: Int) -> Square? {
 }
 
 pub fn Thicket.aloft(self, kind: Kind) -> Size {
+  claim if kind == :leaf { result == leaves_aloft(@parts) }
+
   @parts.count(part => part.kind == kind and part.place is :aloft(_))
 }
 
 pub fn Thicket.on_ground(self, kind: Kind) -> Size {
-  @parts.count(part => part.kind == kind and part.place is :ground(_))
-}
+  claim if kind == :leaf { result == leaves_landed(@parts) }
 
-// The two counts that the player is shown add up to the starting number.
-pub proof fn leaves_add_up(thicket: Thicket) {
-  claim thicket.aloft(:leaf) + thicket.on_ground(:leaf) == thicket.leaves_grown
+  @parts.count(part => part.kind == kind and part.place is :ground(_))
 }
 
 // Returns the part's square, or none if it's no longer aloft.
